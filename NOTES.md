@@ -1,0 +1,16 @@
+# Notes
+
+## Open questions
+- **Which test against chance?** The spec names none. Sensory labs often use a normal approximation, by which a lone taster can clear chance. This program uses the exact binomial test, one-sided at 5%, so its threshold is often one taster higher than theirs.
+- **Which test for two recipes?** It's the usual comparison of two proportions, two-sided at 5%, with Yates's correction for small panels. It treats the two groups of tasters as unrelated, even if they're the same people. Neither test is adjusted for being made at 100 moments, so a stretch of a moment or two may be luck.
+- **Where does a mouthful begin?** At the first press, so that a slow starter lines up with a quick one. The wait before it is saved, but isn't counted.
+- **Hidden from whom?** From everyone, including the leader who gave the names. So there are no results before the session closes.
+
+## Rules that must always hold
+1. A taster has at most one dominant sensation at any moment, and it's the one that they pressed last.
+2. Tasting a recipe again gives nobody extra weight.
+3. A sensation is reported only when it clears the chance threshold.
+4. Nobody learns a recipe's name from the server until the session closes.
+5. A tasting that the server has confirmed is never lost or counted twice, and one that was cut short is never counted.
+6. Once a session has closed, its results never change.
+7. A booth can't do what only the panel leader may, and a stranger can't do anything.
