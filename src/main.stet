@@ -1,0 +1,35 @@
+// flavor --listen HOST:PORT
+//
+// Collects tasters' button presses, and finds which sensation dominates at each moment of a
+// mouthful. README.md describes the protocol.
+
+import cli
+import net
+import system
+import tasks
+import server/listener
+import server/saved_state
+import ./state { database }
+import ./talk
+
+data Options is cli.Cli {
+  listen: net.Address,  // where the booths and the panel leader connect
+}
+
+fn main() {
+  system.private_file_modes()  // The store holds the recipes' names.
+  Options { listen: address } = cli.read<Options>("flavor")
+  with saved_state.Store = database.open() { database.upkeep().run(() => serve(address)) }
+}
+
+fn serve(address: net.Address) {
+  has_listened = listener.serve(
+    address.host,
+    address.port,
+    talk.options,
+    port => Console.line("listening on {address.line_with_port(port)}"),
+    connection => talk.handle_connection(edit connection),
+    talk.send_goodbye,
+  )
+  if not has_listened { tasks.quit(1) }
+}

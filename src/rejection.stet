@@ -1,0 +1,9 @@
+// Why a request was refused. The client gets "ERR" and the case's name. No case holds any data, so
+// a refusal can't quote a recipe's name.
+pub type Rejection =
+  | unknown_command
+  | bad_argument  // An argument is missing, extra, malformed or out of range.
+  | duplicate     // A list has the same sensation or code twice.
+  | too_few       // A session needs two sensations and a sample.
+  | too_many      // It would go over one of the server's limits.
+  | session_exists

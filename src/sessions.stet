@@ -1,0 +1,30 @@
+// One session's plan: the sensations on offer, and which recipe is behind each blind code. The
+// recipes are private to this module, so keep it small.
+import server/store
+import ./rejection { Rejection }
+import ./terms { Code, max_repeats, max_samples, max_sensations, Name }
+
+pub data Sample { code: Code, recipe: Name }
+
+pub type Session { pub readonly sensations: List<Name>, samples: List<Sample> }
+  where 2 <= sensations.size <= max_sensations
+
+pub Session is store.Row
+
+pub fn Session.new(sensations: [Name], samples: [Sample]) -> Session {
+  if sensations.size < 2 or samples.is_empty() { fail Rejection.too_few }
+  if sensations.size > max_sensations or samples.size > max_samples { fail Rejection.too_many }
+  for sensation in sensations {
+    if sensations.count(other => other == sensation) > 1 { fail Rejection.duplicate }
+  }
+
+  for sample in samples {
+    if samples.count(other => other.code == sample.code) > 1 { fail Rejection.duplicate }
+    if samples.count(other => other.recipe == sample.recipe) > max_repeats {
+      fail Rejection.too_many
+    }
+  }
+
+  // The order in which the leader listed the samples could show which ones share a recipe.
+  Session { sensations: copy sensations, samples: samples.sorted_by(sample => sample.code[..]) }
+}

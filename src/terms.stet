@@ -1,0 +1,20 @@
+// The names and limits that the other modules share. The spec gives no limits, so these are chosen
+// to be well above what a real panel needs.
+
+pub const max_sensations = 20
+pub const max_samples = 200
+
+// How often a taster can taste one recipe. Each time is a sample with a code of its own.
+pub const max_repeats = 16
+
+// A name has no capitals, so that one taster or recipe can't be spelled in two ways.
+pub type Name = Text where is_name(it)
+
+// A blind code has only digits, so that it can't spell out a recipe.
+pub type Code = Text where is_code(it)
+
+fn is_name(text: Str) -> Bool {
+  1 <= text.size <= 32 and text.bytes.all(c => c is 'a'..='z' | '0'..='9' | '-' | '_')
+}
+
+fn is_code(text: Str) -> Bool { 3 <= text.size <= 6 and text.bytes.all(c => c.is_digit()) }
