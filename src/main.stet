@@ -1,4 +1,4 @@
-// flavor --listen HOST:PORT
+// LEADER_TOKENS=name:token BOOTH_TOKENS=name:token flavor --listen HOST:PORT
 //
 // Collects tasters' button presses, and finds which sensation dominates at each moment of a
 // mouthful. README.md describes the protocol.
@@ -9,6 +9,7 @@ import system
 import tasks
 import server/listener
 import server/saved_state
+import ./access
 import ./state { database }
 import ./talk
 
@@ -19,16 +20,17 @@ data Options is cli.Cli {
 fn main() {
   system.private_file_modes()  // The store holds the recipes' names.
   Options { listen: address } = cli.read<Options>("flavor")
-  with saved_state.Store = database.open() { database.upkeep().run(() => serve(address)) }
+  tokens = access.tokens_from_env()
+  with saved_state.Store = database.open() { database.upkeep().run(() => serve(address, tokens)) }
 }
 
-fn serve(address: net.Address) {
+fn serve(address: net.Address, tokens: access.Tokens) {
   has_listened = listener.serve(
     address.host,
     address.port,
     talk.options,
     port => Console.line("listening on {address.line_with_port(port)}"),
-    connection => talk.handle_connection(edit connection),
+    connection => talk.handle_connection(edit connection, tokens),
     talk.send_goodbye,
   )
   if not has_listened { tasks.quit(1) }

@@ -1,6 +1,8 @@
 // Why a request was refused. The client gets "ERR" and the case's name. No case holds any data, so
 // a refusal can't quote a recipe's name.
 pub type Rejection =
+  | denied  // The sign-in failed, or the command isn't for this role.
+  | busy    // Try again later.
   | unknown_command
   | bad_argument  // An argument is missing, extra, malformed or out of range.
   | duplicate     // A list has the same sensation or code twice.

@@ -2,11 +2,17 @@
 import error
 import net
 import server/listener
+import ./access { Role }
 import ./leader
 import ./protocol
 import ./rejection { Rejection }
 
+const max_login_size = 512
 const max_line_size = 32 << 10  // There's room for the longest lists that the limits allow.
+
+// A booth is silent while its taster chews or rests, and so is the leader. Until a client has
+// signed in, it only gets the listener's usual minute.
+const signed_in_idle_timeout = 2h
 
 pub const options: listener.Options = listener.Options {
   request_read_timeout: 30s,
@@ -15,11 +21,19 @@ pub const options: listener.Options = listener.Options {
   memory_per_connection: 2 * max_line_size,
 }
 
-pub fn handle_connection(edit connection: listener.Connection) {
+pub fn handle_connection(edit connection: listener.Connection, tokens: access.Tokens) {
+  connection.mark_idle()  // A shutdown doesn't wait for a connection that is between requests.
+  login = connection.read_line(max_login_size)
+  role = access.sign_in(connection.socket, login, tokens) catch reason {
+    return connection.send("ERR {reason.name}\n")
+  }
+
+  connection.send("OK\n")
+  connection.idle_timeout = signed_in_idle_timeout
   loop {
-    connection.mark_idle()  // A shutdown doesn't wait for a connection that is between requests.
+    connection.mark_idle()
     line = connection.read_line(max_line_size)
-    reply = leader.respond(protocol.parse(line)) catch e {
+    reply = respond(role, line) catch e {
       match e {
         // The client may be speaking another protocol, so its later lines mustn't run as commands.
         Rejection(:unknown_command) => return connection.send("ERR unknown_command\n")
@@ -33,6 +47,12 @@ pub fn handle_connection(edit connection: listener.Connection) {
 
     connection.send("{reply}\n")
   }
+}
+
+fn respond(role: Role, line: [u8]) -> Text {
+  request = protocol.parse(line)
+  if role is not :leader { fail Rejection.denied }
+  leader.respond(request)
 }
 
 // The listener calls this whenever a connection ends, unless handle_connection returned normally.
