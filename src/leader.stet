@@ -2,7 +2,7 @@
 import server/rules
 import ./protocol { LeaderRequest }
 import ./sessions { Session }
-import ./state { database }
+import ./state { database, State }
 
 // Returns the reply, once any change is on disk.
 pub fn respond(request: LeaderRequest) -> Text {
@@ -12,5 +12,30 @@ pub fn respond(request: LeaderRequest) -> Text {
       database.change(rules.no_caller(), (state, _) => state.open_session(name, session))
       "OK"
     }
+    :close(name) => {
+      database.change(rules.no_caller(), (state, _) => state.close_session(name))
+      "OK"
+    }
+    :sessions => listing(session_lines(database.state()))
+    :recipes(name) => listing(recipe_lines(database.state().session(name)))
   }
+}
+
+fn listing(lines: [Text]) -> Text {
+  var reply = "OK {lines.size}"
+  for line in lines { reply.add("\n{line}") }
+  reply
+}
+
+fn session_lines(state: State) -> List<Text> {
+  var lines = List<Text>()
+  for row in state.sessions.all() {
+    lines.push("{row.key()} {if row.value().is_closed { "closed" } else { "open" }}")
+  }
+
+  lines
+}
+
+fn recipe_lines(session: Session) -> List<Text> {
+  session.unblind().map(sample => "{sample.code} {sample.recipe}")
 }

@@ -54,7 +54,8 @@ test "a client that doesn't sign in is turned away, and its lines aren't run" {
 test "a booth can't use the leader's commands" {
   with_server(() => {
     sign_in_booth("booth")
-    expect send("booth", open_crisps) == "ERR denied"
+    request = each(open_crisps, "CLOSE crisps", "SESSIONS", "RECIPES crisps")
+    expect send("booth", request) == "ERR denied"
   })
 }
 
@@ -89,6 +90,22 @@ test "a session is opened once, and survives a power failure" {
     start([])
     sign_in_leader("after")
     expect send("after", open_crisps) == "ERR session_exists"
+  })
+}
+
+test "a session's recipes are hidden until it closes, even from the leader" {
+  with_server(() => {
+    sign_in_leader("leader")
+    expect send("leader", "RECIPES crisps\nCLOSE crisps")
+      == "ERR no_such_session\nERR no_such_session"
+    expect send("leader", "{open_crisps}\nOPEN gum minty,sweet 100=spearmint") == "OK\nOK"
+    expect send("leader", "RECIPES crisps") == "ERR session_open"
+
+    expect send("leader", "CLOSE crisps\nCLOSE crisps") == "OK\nOK"
+    expect send("leader", "RECIPES crisps") == "OK 3\n305 classic\n417 classic\n862 light"
+    expect send("leader", "RECIPES gum") == "ERR session_open"
+    expect send("leader", "SESSIONS") == "OK 2\ncrisps closed\ngum open"
+    expect send("leader", open_crisps) == "ERR session_exists"
   })
 }
 

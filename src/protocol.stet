@@ -3,19 +3,26 @@ import ./rejection { Rejection }
 import ./sessions { Sample }
 import ./terms { Code, Name }
 
-pub type LeaderRequest = open(session: Name, sensations: List<Name>, samples: List<Sample>)
+pub type LeaderRequest =
+  | open(session: Name, sensations: List<Name>, samples: List<Sample>)
+  | close(session: Name)
+  | sessions
+  | recipes(session: Name)
 
 pub fn parse(line: [u8]) -> LeaderRequest {
   text = line.utf8() else fail Rejection.unknown_command
   match text.words().list() {
     ["OPEN", session, sensations, samples] =>
       :open(parse_name(session), parse_names(sensations), parse_samples(samples))
+    ["CLOSE", session] => :close(parse_name(session))
+    ["SESSIONS"] => :sessions
+    ["RECIPES", session] => :recipes(parse_name(session))
     [word, ..] if is_command(word) => fail Rejection.bad_argument
     else => fail Rejection.unknown_command
   }
 }
 
-fn is_command(word: Str) -> Bool { word is "OPEN" }
+fn is_command(word: Str) -> Bool { word is "OPEN" | "CLOSE" | "SESSIONS" | "RECIPES" }
 
 fn parse_name(word: Str) -> Name { Name.of(word) else fail Rejection.bad_argument }
 

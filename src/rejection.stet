@@ -9,3 +9,5 @@ pub type Rejection =
   | too_few       // A session needs two sensations and a sample.
   | too_many      // It would go over one of the server's limits.
   | session_exists
+  | session_open  // Recipes and results are hidden until the session closes.
+  | no_such_session

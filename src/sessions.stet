@@ -6,12 +6,17 @@ import ./terms { Code, max_repeats, max_samples, max_sensations, Name }
 
 pub data Sample { code: Code, recipe: Name }
 
-pub type Session { pub readonly sensations: List<Name>, samples: List<Sample> }
-  where 2 <= sensations.size <= max_sensations
+pub type Session {
+  pub readonly sensations: List<Name>,
+  samples: List<Sample>,
+  pub readonly is_closed: Bool = false,
+} where 2 <= sensations.size <= max_sensations
 
 pub Session is store.Row
 
 pub fn Session.new(sensations: [Name], samples: [Sample]) -> Session {
+  claim if succeeds { not result.is_closed }
+
   if sensations.size < 2 or samples.is_empty() { fail Rejection.too_few }
   if sensations.size > max_sensations or samples.size > max_samples { fail Rejection.too_many }
   for sensation in sensations {
@@ -27,4 +32,20 @@ pub fn Session.new(sensations: [Name], samples: [Sample]) -> Session {
 
   // The order in which the leader listed the samples could show which ones share a recipe.
   Session { sensations: copy sensations, samples: samples.sorted_by(sample => sample.code[..]) }
+}
+
+pub fn Session.close(edit self) {
+  claim self == Session { ..old self, is_closed: true }
+
+  @is_closed = true
+}
+
+// This is the only way for a recipe's name to leave this module.
+pub fn Session.unblind(self) -> [Sample] {
+  // **Blinding.** The recipes can be read once the session has closed, and never before.
+  claim succeeds == @is_closed
+  claim if succeeds { result == @samples }
+
+  if not @is_closed { fail Rejection.session_open }
+  @samples
 }
