@@ -11,3 +11,5 @@ pub type Rejection =
   | session_exists
   | session_open  // Recipes and results are hidden until the session closes.
   | no_such_session
+  | out_of_order   // A press or a stop is earlier than the press before it.
+  | empty_tasting  // No sensation was held for any time.

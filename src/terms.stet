@@ -3,9 +3,21 @@
 
 pub const max_sensations = 20
 pub const max_samples = 200
+pub const max_presses = 1_000  // In one tasting.
 
 // How often a taster can taste one recipe. Each time is a sample with a code of its own.
 pub const max_repeats = 16
+
+// Every tasting is stretched to this many moments, so each is one percent of the mouthful.
+pub const moment_count = 100
+
+pub type MomentIndex = Int where 0 <= it < moment_count
+
+// A position in a session's list of sensations.
+pub type SensationIndex = Int where 0 <= it < max_sensations
+
+// Milliseconds since the sample went into the mouth, by the booth's clock. An hour allows for gum.
+pub type Elapsed = Int where 0 <= it <= 3_600_000
 
 // A name has no capitals, so that one taster or recipe can't be spelled in two ways.
 pub type Name = Text where is_name(it)
