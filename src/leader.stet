@@ -12,6 +12,10 @@ pub fn respond(request: LeaderRequest) -> Text {
       database.change(rules.no_caller(), (state, _) => state.open_session(name, session))
       "OK"
     }
+    :enroll(name, tasters) => {
+      database.change(rules.no_caller(), (state, _) => state.enroll(name, tasters))
+      "OK"
+    }
     :close(name) => {
       database.change(rules.no_caller(), (state, _) => state.close_session(name))
       "OK"

@@ -1,5 +1,8 @@
 // These tests run the real main on a simulated network, disk and clock.
-import server/scenarios { checkpoint, power_loss, send_sigterm, start, wait, write_bytes }
+import tasks
+import server/scenarios {
+  checkpoint, close, power_loss, send_sigterm, set_disk_fault, start, wait, write_bytes,
+}
 
 with scenarios
 
@@ -32,6 +35,29 @@ fn sign_in_leader(connection: Str) {
 
 fn sign_in_booth(connection: Str) { expect send(connection, "LOGIN booth {booth_token}") == "OK" }
 
+// Opens the session "crisps", and signs in the connections "leader" and "booth".
+fn with_session(scenario: fn()) {
+  with_server(() => {
+    sign_in_leader("leader")
+    sign_in_booth("booth")
+    expect send("leader", "{open_crisps}\nENROLL crisps ann,bo,cy,di,ed,flo") == "OK\nOK"
+    scenario()
+  })
+}
+
+// Streams a whole tasting, in which the sensations get a second each. Returns the reply to its
+// stop.
+fn taste(connection: Str, taster: Str, code: Str, sensations: [Str]) -> Text {
+  var lines = "START crisps {taster} {code}"
+  for second, sensation in sensations { lines.add("\nPRESS {second * 1_000} {sensation}") }
+  replies = send(connection, "{lines}\nSTOP {sensations.size * 1_000}")
+  replies.lines().get(sensations.size + 1) else "no reply"
+}
+
+fn has_tasted(connection: Str, taster: Str, code: Str) -> Bool {
+  send(connection, "START crisps {taster} {code}") == "ERR already_tasted"
+}
+
 // ## Signing in
 
 test "a client that doesn't sign in is turned away, and its lines aren't run" {
@@ -54,7 +80,7 @@ test "a client that doesn't sign in is turned away, and its lines aren't run" {
 test "a booth can't use the leader's commands" {
   with_server(() => {
     sign_in_booth("booth")
-    request = each(open_crisps, "CLOSE crisps", "SESSIONS", "RECIPES crisps")
+    request = each(open_crisps, "ENROLL crisps eve", "CLOSE crisps", "SESSIONS", "RECIPES crisps")
     expect send("booth", request) == "ERR denied"
   })
 }
@@ -106,6 +132,106 @@ test "a session's recipes are hidden until it closes, even from the leader" {
     expect send("leader", "RECIPES gum") == "ERR session_open"
     expect send("leader", "SESSIONS") == "OK 2\ncrisps closed\ngum open"
     expect send("leader", open_crisps) == "ERR session_exists"
+  })
+}
+
+// ## Tastings
+
+test "a booth streams a tasting, which is saved once" {
+  with_session(() => {
+    expect send("booth", "START crisps ann 417") == "OK crunchy,sweet,bitter,salty"
+    for line in ["PRESS 800 crunchy", "PRESS 5200 salty", "STOP 9000"] {
+      expect send("booth", line) == "OK"
+    }
+
+    expect send("booth", "STOP 9000") == "ERR not_started"
+    expect has_tasted("booth", "ann", "417")
+    expect taste("booth", "ann", "305", ["sweet"]) == "OK"
+  })
+}
+
+test "a tasting needs a booth, and a known session, taster and code" {
+  with_session(() => {
+    expect send("leader", "START crisps ann 417") == "ERR denied"
+    expect send("booth", "START gum ann 417") == "ERR no_such_session"
+    expect send("booth", "START crisps anne 417") == "ERR no_such_taster"
+    expect send("booth", "START crisps ann 418") == "ERR no_such_code"
+  })
+}
+
+test "any refusal abandons the tasting, so that none is saved with a gap" {
+  with_session(() => {
+    (slip, reason) = each(
+      ("PRESS 900 sour", "no_such_sensation"),
+      ("PRESS 100 sweet", "out_of_order"),
+      ("PRESS soon sweet", "bad_argument"),
+      ("START crisps anne 417", "no_such_taster"),
+    )
+    _ = send("booth", "START crisps ann 417\nPRESS 500 crunchy")
+    expect send("booth", "{slip}\nPRESS 2000 salty\nSTOP 3000")
+      == "ERR {reason}\nERR not_started\nERR not_started"
+    expect not has_tasted("booth", "ann", "417")
+  })
+}
+
+test "a tasting that's cut short isn't saved" {
+  with_session(() => {
+    _ = send("booth", "START crisps ann 417\nPRESS 500 crunchy")
+    _ = write_bytes("booth", "STOP 90", 1s)  // The rest of "STOP 9000" never arrives.
+    close("booth")
+
+    sign_in_booth("booth")
+    expect taste("booth", "ann", "417", ["sweet"]) == "OK"
+  })
+}
+
+test "a closed session takes nothing more, but still says what was saved" {
+  with_session(() => {
+    expect taste("booth", "ann", "417", ["sweet"]) == "OK"
+    _ = send("booth", "START crisps bo 417\nPRESS 500 crunchy")
+    expect send("leader", "CLOSE crisps\nENROLL crisps gus") == "OK\nERR session_closed"
+    expect send("booth", "STOP 900\nSTART crisps cy 417")
+      == "ERR session_closed\nERR session_closed"
+    expect has_tasted("booth", "ann", "417")
+  })
+}
+
+test "a list of tasters is enrolled whole or not at all, up to 500" {
+  with_session(() => {
+    crowd = List.filled_by(493, i => "taster-{i}").join(",")
+    expect send("leader", "ENROLL crisps {crowd}") == "OK"
+    expect send("leader", "ENROLL crisps gus,hal") == "ERR too_many"
+    expect send("leader", "ENROLL crisps hal,ann,hal") == "OK"
+    expect send("booth", "START crisps gus 417") == "ERR no_such_taster"
+  })
+}
+
+test "when two booths send the same serving at once, one is saved" {
+  with_session(() => {
+    sign_in_booth("other")
+    for booth in ["booth", "other"] { _ = send(booth, "START crisps ann 417\nPRESS 0 sweet") }
+    replies =
+      simulate(only: [], () => tasks.map(["booth", "other"], booth => send(booth, "STOP 9")))
+    expect replies.sorted() == ["ERR already_tasted", "OK"]
+  })
+}
+
+test "a booth is told when the disk is full, and can send its tasting again" {
+  with_session(() => {
+    set_disk_fault(:full)
+    expect taste("booth", "ann", "417", ["sweet"]) == "ERR not_saved"
+    set_disk_fault(:ok)
+    expect taste("booth", "ann", "417", ["sweet"]) == "OK"
+  })
+}
+
+// This runs many times, with a crash, a power loss or a disk fault at each write and sync in turn.
+test "whatever fails, a confirmed tasting is kept" {
+  with_session(() => {
+    reply = simulate(() => taste("booth", "ann", "417", ["crunchy", "sweet"]))
+    sign_in_booth("later")
+    if reply == "OK" { expect has_tasted("later", "ann", "417") }
+    if reply == "ERR not_saved" { expect not has_tasted("later", "ann", "417") }
   })
 }
 

@@ -1,28 +1,59 @@
 // Parses a line into a request. README.md lists the commands.
 import ./rejection { Rejection }
 import ./sessions { Sample }
-import ./terms { Code, Name }
+import ./state { Serving }
+import ./terms { Code, Elapsed, Name }
+
+pub type Request = leader(LeaderRequest) | booth(BoothRequest)
 
 pub type LeaderRequest =
   | open(session: Name, sensations: List<Name>, samples: List<Sample>)
+  | enroll(session: Name, tasters: List<Name>)
   | close(session: Name)
   | sessions
   | recipes(session: Name)
 
-pub fn parse(line: [u8]) -> LeaderRequest {
+pub type BoothRequest = start(Serving) | press(at: Elapsed, sensation: Name) | stop(at: Elapsed)
+
+pub fn parse(line: [u8]) -> Request {
   text = line.utf8() else fail Rejection.unknown_command
-  match text.words().list() {
-    ["OPEN", session, sensations, samples] =>
-      :open(parse_name(session), parse_names(sensations), parse_samples(samples))
-    ["CLOSE", session] => :close(parse_name(session))
-    ["SESSIONS"] => :sessions
-    ["RECIPES", session] => :recipes(parse_name(session))
-    [word, ..] if is_command(word) => fail Rejection.bad_argument
+  words = text.words().list()
+  match words.first() else "" {
+    "OPEN" | "ENROLL" | "CLOSE" | "SESSIONS" | "RECIPES" => :leader(parse_for_leader(words))
+    "START" | "PRESS" | "STOP" => :booth(parse_for_booth(words))
     else => fail Rejection.unknown_command
   }
 }
 
-fn is_command(word: Str) -> Bool { word is "OPEN" | "CLOSE" | "SESSIONS" | "RECIPES" }
+fn parse_for_leader(words: [Str]) -> LeaderRequest {
+  match words {
+    ["OPEN", session, sensations, samples] =>
+      :open(parse_name(session), parse_names(sensations), parse_samples(samples))
+    ["ENROLL", session, tasters] => :enroll(parse_name(session), parse_names(tasters))
+    ["CLOSE", session] => :close(parse_name(session))
+    ["SESSIONS"] => :sessions
+    ["RECIPES", session] => :recipes(parse_name(session))
+    else => fail Rejection.bad_argument
+  }
+}
+
+fn parse_for_booth(words: [Str]) -> BoothRequest {
+  match words {
+    ["START", session, taster, code] => :start(parse_serving(session, taster, code))
+    ["PRESS", at, sensation] => :press(parse_elapsed(at), parse_name(sensation))
+    ["STOP", at] => :stop(parse_elapsed(at))
+    else => fail Rejection.bad_argument
+  }
+}
+
+fn parse_serving(session: Str, taster: Str, code: Str) -> Serving {
+  Serving { session: parse_name(session), taster: parse_name(taster), code: parse_code(code) }
+}
+
+fn parse_elapsed(word: Str) -> Elapsed {
+  milliseconds = word.parse_digits(10) else fail Rejection.bad_argument
+  Elapsed.of(milliseconds) else fail Rejection.bad_argument
+}
 
 fn parse_name(word: Str) -> Name { Name.of(word) else fail Rejection.bad_argument }
 

@@ -10,6 +10,12 @@ pub type Rejection =
   | too_many      // It would go over one of the server's limits.
   | session_exists
   | session_open  // Recipes and results are hidden until the session closes.
+  | session_closed
   | no_such_session
-  | out_of_order   // A press or a stop is earlier than the press before it.
-  | empty_tasting  // No sensation was held for any time.
+  | no_such_code
+  | no_such_taster
+  | no_such_sensation
+  | already_tasted  // This taster's tasting of this code has been saved.
+  | not_started     // The booth has no tasting under way.
+  | out_of_order    // A press or a stop is earlier than the press before it.
+  | empty_tasting   // No sensation was held for any time.

@@ -34,6 +34,8 @@ pub fn Session.new(sensations: [Name], samples: [Sample]) -> Session {
   Session { sensations: copy sensations, samples: samples.sorted_by(sample => sample.code[..]) }
 }
 
+pub fn Session.has_code(self, code: Code) -> Bool { @samples.any(sample => sample.code == code) }
+
 pub fn Session.close(edit self) {
   claim self == Session { ..old self, is_closed: true }
 

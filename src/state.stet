@@ -3,11 +3,23 @@ import server/saved_state
 import server/store
 import ./rejection { Rejection }
 import ./sessions { Session }
-import ./terms { Name }
+import ./tastings { Tasting }
+import ./terms { Code, max_tasters, Name }
 
 const max_sessions = 10_000
 
-pub type State { pub readonly sessions: store.Table<Name, Session> = store.Table() }
+// One sample, as served to one taster. It has at most one tasting, so a retry can't count twice.
+pub data Serving { session: Name, taster: Name, code: Code }
+
+pub Serving is Ordered
+
+data Enrolled {}
+
+pub type State {
+  pub readonly sessions: store.Table<Name, Session> = store.Table(),
+  tasters: store.Table<(Name, Name), Enrolled> = store.Table(),  // By session, and then taster.
+  tastings: store.Table<Serving, Tasting> = store.Table(),
+}
 
 pub State is store.Tables
 
@@ -19,6 +31,23 @@ pub State is saved_state.Stored {
     closed_is_final = after.sessions.all_old_rows(before.sessions, session => not session.is_closed)
     kept_closed_is_final = tx.keeps_rule("a closed session never changes", closed_is_final)
     proved require kept_closed_is_final
+
+    only_while_open = after.tasters.all_changes(
+      before.tasters,
+      (key, _, _) => before.is_open(key.0),
+    )
+      and after.tastings.all_changes(
+        before.tastings,
+        (serving, _, _) => before.is_open(serving.session),
+      )
+    kept_only_while_open =
+      tx.keeps_rule("tasters and tastings only change in an open session", only_while_open)
+    proved require kept_only_while_open
+
+    never_replaced =
+      after.tastings.all_changes(before.tastings, (_, was, now) => was is none or now is none)
+    kept_never_replaced = tx.keeps_rule("one tasting never replaces another", never_replaced)
+    proved require kept_never_replaced
   }
 }
 
@@ -26,6 +55,10 @@ pub State is saved_state.Stored {
 
 pub fn State.session(self, name: Name) -> Session {
   @sessions.get(name) else fail Rejection.no_such_session
+}
+
+fn State.is_open(self, name: Name) -> Bool {
+  @sessions.get(name) is some(session) and not session.is_closed
 }
 
 pub fn State.open_session(edit self, name: Name, session: Session) {
@@ -40,4 +73,39 @@ pub fn State.close_session(edit self, name: Name) {
   if session.is_closed { return }
   session.close()
   @sessions.put(name, session)
+}
+
+// ## Tasters
+
+// Only enrolled tasters can taste, or a name mistyped at a booth would give its owner a second
+// vote. Enrolling someone again does nothing.
+pub fn State.enroll(edit self, session: Name, tasters: [Name]) {
+  if @session(session).is_closed { fail Rejection.session_closed }
+  for taster in tasters {
+    invariant every key: (Name, Name) {
+      key.0 == session or @tasters.row(key) == (old @tasters).row(key)
+    }
+
+    @tasters.put((session, taster), Enrolled {})
+  }
+
+  // A change that fails is rolled back.
+  if @tasters.count_under(session) > max_tasters { fail Rejection.too_many }
+}
+
+// ## Tastings
+
+pub fn State.check_can_taste(self, serving: Serving) {
+  // This comes first, so that a booth that missed its reply can find out even after the close.
+  if @tastings.has(serving) { fail Rejection.already_tasted }
+
+  session = @session(serving.session)
+  if session.is_closed { fail Rejection.session_closed }
+  if not @tasters.has((serving.session, serving.taster)) { fail Rejection.no_such_taster }
+  if not session.has_code(serving.code) { fail Rejection.no_such_code }
+}
+
+pub fn State.add_tasting(edit self, serving: Serving, tasting: Tasting) {
+  @check_can_taste(serving)
+  @tastings.insert(serving, tasting)
 }

@@ -3,6 +3,7 @@ import error
 import net
 import server/listener
 import ./access { Role }
+import ./booth { Booth }
 import ./leader
 import ./protocol
 import ./rejection { Rejection }
@@ -30,10 +31,12 @@ pub fn handle_connection(edit connection: listener.Connection, tokens: access.To
 
   connection.send("OK\n")
   connection.idle_timeout = signed_in_idle_timeout
+  var station = Booth()
   loop {
     connection.mark_idle()
     line = connection.read_line(max_line_size)
-    reply = respond(role, line) catch e {
+    reply = respond(role, edit station, line) catch e {
+      station.abandon_tasting()
       match e {
         // The client may be speaking another protocol, so its later lines mustn't run as commands.
         Rejection(:unknown_command) => return connection.send("ERR unknown_command\n")
@@ -49,10 +52,14 @@ pub fn handle_connection(edit connection: listener.Connection, tokens: access.To
   }
 }
 
-fn respond(role: Role, line: [u8]) -> Text {
-  request = protocol.parse(line)
-  if role is not :leader { fail Rejection.denied }
-  leader.respond(request)
+fn respond(role: Role, edit station: Booth, line: [u8]) -> Text {
+  claim if role is not :leader { leader.respond never called }
+
+  match (role, protocol.parse(line)) {
+    (:leader, :leader(request)) => leader.respond(request)
+    (:booth, :booth(request)) => station.respond(request)
+    (:leader, :booth(_)) | (:booth, :leader(_)) => fail Rejection.denied
+  }
 }
 
 // The listener calls this whenever a connection ends, unless handle_connection returned normally.

@@ -3,6 +3,7 @@
 
 pub const max_sensations = 20
 pub const max_samples = 200
+pub const max_tasters = 500
 pub const max_presses = 1_000  // In one tasting.
 
 // How often a taster can taste one recipe. Each time is a sample with a code of its own.
