@@ -1,8 +1,10 @@
 // Carries out the panel leader's requests.
 import server/rules
 import ./protocol { LeaderRequest }
+import ./rejection { Rejection }
 import ./sessions { Session }
 import ./state { database, State }
+import ./terms { Name }
 
 // Returns the reply, once any change is on disk.
 pub fn respond(request: LeaderRequest) -> Text {
@@ -14,6 +16,11 @@ pub fn respond(request: LeaderRequest) -> Text {
     }
     :enroll(name, tasters) => {
       database.change(rules.no_caller(), (state, _) => state.enroll(name, tasters))
+      "OK"
+    }
+    :progress(name) => listing(progress_lines(database.state(), name))
+    :discard(serving) => {
+      database.change(rules.no_caller(), (state, _) => state.discard_tasting(serving))
       "OK"
     }
     :close(name) => {
@@ -38,6 +45,15 @@ fn session_lines(state: State) -> List<Text> {
   }
 
   lines
+}
+
+fn progress_lines(state: State, session: Name) -> List<Text> {
+  if not state.sessions.has(session) { fail Rejection.no_such_session }
+  state.tasters_of(session).map(taster => {
+    var line = "{taster}"
+    for code in state.codes_tasted(session, taster) { line.add(" {code}") }
+    line
+  })
 }
 
 fn recipe_lines(session: Session) -> List<Text> {

@@ -80,7 +80,15 @@ test "a client that doesn't sign in is turned away, and its lines aren't run" {
 test "a booth can't use the leader's commands" {
   with_server(() => {
     sign_in_booth("booth")
-    request = each(open_crisps, "ENROLL crisps eve", "CLOSE crisps", "SESSIONS", "RECIPES crisps")
+    request = each(
+      open_crisps,
+      "ENROLL crisps eve",
+      "PROGRESS crisps",
+      "DISCARD crisps ann 417",
+      "CLOSE crisps",
+      "SESSIONS",
+      "RECIPES crisps",
+    )
     expect send("booth", request) == "ERR denied"
   })
 }
@@ -232,6 +240,31 @@ test "whatever fails, a confirmed tasting is kept" {
     sign_in_booth("later")
     if reply == "OK" { expect has_tasted("later", "ann", "417") }
     if reply == "ERR not_saved" { expect not has_tasted("later", "ann", "417") }
+  })
+}
+
+// ## Running a session
+
+test "the leader sees who has tasted which codes, in this session alone" {
+  with_session(() => {
+    expect send("leader", "OPEN crisps-2 a,b 417=classic\nENROLL crisps-2 bo") == "OK\nOK"
+    for (taster, code) in [("bo", "862"), ("ed", "417"), ("bo", "305")] {
+      expect taste("booth", taster, code, ["sweet"]) == "OK"
+    }
+
+    expect send("leader", "PROGRESS crisps") == "OK 6\nann\nbo 305 862\ncy\ndi\ned 417\nflo"
+    expect send("leader", "PROGRESS crisps-2") == "OK 1\nbo"
+    expect send("leader", "PROGRESS gum") == "ERR no_such_session"
+  })
+}
+
+test "a spoiled tasting can be discarded and done again, until the session closes" {
+  with_session(() => {
+    expect send("leader", "DISCARD crisps ann 417") == "ERR no_such_tasting"
+    expect taste("booth", "ann", "417", ["sweet"]) == "OK"
+    expect send("leader", "DISCARD crisps ann 417") == "OK"
+    expect taste("booth", "ann", "417", ["salty"]) == "OK"
+    expect send("leader", "CLOSE crisps\nDISCARD crisps ann 417") == "OK\nERR session_closed"
   })
 }
 

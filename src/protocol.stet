@@ -9,6 +9,8 @@ pub type Request = leader(LeaderRequest) | booth(BoothRequest)
 pub type LeaderRequest =
   | open(session: Name, sensations: List<Name>, samples: List<Sample>)
   | enroll(session: Name, tasters: List<Name>)
+  | progress(session: Name)
+  | discard(Serving)
   | close(session: Name)
   | sessions
   | recipes(session: Name)
@@ -19,7 +21,8 @@ pub fn parse(line: [u8]) -> Request {
   text = line.utf8() else fail Rejection.unknown_command
   words = text.words().list()
   match words.first() else "" {
-    "OPEN" | "ENROLL" | "CLOSE" | "SESSIONS" | "RECIPES" => :leader(parse_for_leader(words))
+    "OPEN" | "ENROLL" | "PROGRESS" | "DISCARD" | "CLOSE" | "SESSIONS" | "RECIPES" =>
+      :leader(parse_for_leader(words))
     "START" | "PRESS" | "STOP" => :booth(parse_for_booth(words))
     else => fail Rejection.unknown_command
   }
@@ -30,6 +33,8 @@ fn parse_for_leader(words: [Str]) -> LeaderRequest {
     ["OPEN", session, sensations, samples] =>
       :open(parse_name(session), parse_names(sensations), parse_samples(samples))
     ["ENROLL", session, tasters] => :enroll(parse_name(session), parse_names(tasters))
+    ["PROGRESS", session] => :progress(parse_name(session))
+    ["DISCARD", session, taster, code] => :discard(parse_serving(session, taster, code))
     ["CLOSE", session] => :close(parse_name(session))
     ["SESSIONS"] => :sessions
     ["RECIPES", session] => :recipes(parse_name(session))

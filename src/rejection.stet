@@ -15,6 +15,7 @@ pub type Rejection =
   | no_such_code
   | no_such_taster
   | no_such_sensation
+  | no_such_tasting
   | already_tasted  // This taster's tasting of this code has been saved.
   | not_started     // The booth has no tasting under way.
   | out_of_order    // A press or a stop is earlier than the press before it.

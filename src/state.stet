@@ -11,14 +11,14 @@ const max_sessions = 10_000
 // One sample, as served to one taster. It has at most one tasting, so a retry can't count twice.
 pub data Serving { session: Name, taster: Name, code: Code }
 
-pub Serving is Ordered
+fn Serving.key(self) -> (Name, Name, Code) { (@session, @taster, @code) }
 
 data Enrolled {}
 
 pub type State {
   pub readonly sessions: store.Table<Name, Session> = store.Table(),
   tasters: store.Table<(Name, Name), Enrolled> = store.Table(),  // By session, and then taster.
-  tastings: store.Table<Serving, Tasting> = store.Table(),
+  tastings: store.Table<(Name, Name, Code), Tasting> = store.Table(),
 }
 
 pub State is store.Tables
@@ -35,11 +35,7 @@ pub State is saved_state.Stored {
     only_while_open = after.tasters.all_changes(
       before.tasters,
       (key, _, _) => before.is_open(key.0),
-    )
-      and after.tastings.all_changes(
-        before.tastings,
-        (serving, _, _) => before.is_open(serving.session),
-      )
+    ) and after.tastings.all_changes(before.tastings, (key, _, _) => before.is_open(key.0))
     kept_only_while_open =
       tx.keeps_rule("tasters and tastings only change in an open session", only_while_open)
     proved require kept_only_while_open
@@ -93,11 +89,19 @@ pub fn State.enroll(edit self, session: Name, tasters: [Name]) {
   if @tasters.count_under(session) > max_tasters { fail Rejection.too_many }
 }
 
+pub fn State.tasters_of(self, session: Name) -> List<Name> {
+  @tasters.all().under(session).keys().map(key => key.1)
+}
+
 // ## Tastings
+
+pub fn State.codes_tasted(self, session: Name, taster: Name) -> List<Code> {
+  @tastings.all().under((session, taster)).keys().map(key => key.2)
+}
 
 pub fn State.check_can_taste(self, serving: Serving) {
   // This comes first, so that a booth that missed its reply can find out even after the close.
-  if @tastings.has(serving) { fail Rejection.already_tasted }
+  if @tastings.has(serving.key()) { fail Rejection.already_tasted }
 
   session = @session(serving.session)
   if session.is_closed { fail Rejection.session_closed }
@@ -107,5 +111,11 @@ pub fn State.check_can_taste(self, serving: Serving) {
 
 pub fn State.add_tasting(edit self, serving: Serving, tasting: Tasting) {
   @check_can_taste(serving)
-  @tastings.insert(serving, tasting)
+  @tastings.insert(serving.key(), tasting)
+}
+
+pub fn State.discard_tasting(edit self, serving: Serving) {
+  if @session(serving.session).is_closed { fail Rejection.session_closed }
+  if not @tastings.has(serving.key()) { fail Rejection.no_such_tasting }
+  @tastings.remove(serving.key())
 }

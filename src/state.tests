@@ -35,11 +35,13 @@ test "a closed session's tasters and tastings can't change" {
   session: Name = each("open", "closed")
   is_open = session == "open"
   expect is_allowed(state => state.tasters.remove((session, "ann"))) == is_open
-  expect is_allowed(state => state.tastings.remove(serving(session, "ann"))) == is_open
-  expect is_allowed(state => state.tastings.put(serving(session, "bo"), tasting([(0, 1)], 9)))
+  expect is_allowed(state => state.tastings.remove(serving(session, "ann").key())) == is_open
+  expect is_allowed(state => state.tastings.put(serving(session, "bo").key(), tasting([(0, 1)], 9)))
     == is_open
 }
 
 test "a tasting can't be overwritten" {
-  expect not is_allowed(state => state.tastings.put(serving("open", "ann"), tasting([(0, 1)], 9)))
+  expect not is_allowed(
+    state => state.tastings.put(serving("open", "ann").key(), tasting([(0, 1)], 9))
+  )
 }

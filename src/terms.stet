@@ -14,6 +14,9 @@ pub const moment_count = 100
 
 pub type MomentIndex = Int where 0 <= it < moment_count
 
+pub type TasterCount = Int where 0 <= it <= max_tasters
+pub type SensationCount = Int where 2 <= it <= max_sensations
+
 // A position in a session's list of sensations.
 pub type SensationIndex = Int where 0 <= it < max_sensations
 
