@@ -1,0 +1,64 @@
+// What the panel found in one recipe: the sensations that clear chance at each moment, and the
+// sequence of those that dominate.
+import ./chance { is_unlikely }
+import ./spans { Span }
+import ./tallies { one_vote, Tally }
+import ./terms { max_sensations, moment_count, MomentIndex, SensationCount, SensationIndex }
+
+// `threshold` is the number of votes that a sensation needs.
+pub type Profile { pub readonly tally: Tally, buttons: SensationCount, pub readonly threshold: Int }
+  claim 1 <= @threshold <= @tally.tasters + 1
+  claim @threshold > @tally.tasters or is_unlikely(@tally.tasters, @buttons, @threshold)
+  claim every fewer in 0..@threshold { not is_unlikely(@tally.tasters, @buttons, fewer) }
+
+pub fn Profile.new(take tally: Tally, buttons: SensationCount) -> Profile {
+  threshold = chance.threshold(tally.tasters, buttons)
+  Profile { tally, buttons, threshold }
+}
+
+pub fn Profile.weight(self, moment: MomentIndex, sensation: SensationIndex) -> Int {
+  @tally.moments[moment].weights[sensation]
+}
+
+pub fn Profile.clears_chance(self, moment: MomentIndex, sensation: SensationIndex) -> Bool {
+  // **Chance.** It has as many whole votes as random pressing would give it under 5% of the time.
+  claim result == any agreeing in 0..=@tally.tasters {
+    agreeing * one_vote <= @weight(moment, sensation)
+      and is_unlikely(@tally.tasters, @buttons, agreeing)
+  }
+
+  @weight(moment, sensation) >= @threshold * one_vote
+}
+
+// Returns the sensations that clear chance at this moment, strongest first.
+pub fn Profile.sensations_at(self, moment: MomentIndex) -> List<SensationIndex> {
+  claim every sensation in 0..max_sensations {
+    result.has(sensation) == @clears_chance(moment, sensation)
+  }
+
+  all = List.filled_by(max_sensations, sensation => SensationIndex(sensation))
+  all
+    .filter(sensation => @clears_chance(moment, sensation))
+    .sorted_by(sensation => -@weight(moment, sensation))
+}
+
+// If sensations tie for the lead, they all dominate, since the order of the buttons mustn't decide.
+fn Profile.dominates(self, moment: MomentIndex, sensation: SensationIndex) -> Bool {
+  @clears_chance(moment, sensation)
+    and @tally.moments[moment].weights.all(other => other <= @weight(moment, sensation))
+}
+
+pub fn Profile.sequence(self) -> List<Span> {
+  // A sensation is in the sequence at just those moments when it clears chance and nothing has
+  // more.
+  claim every moment in 0..moment_count {
+    every sensation in 0..max_sensations {
+      (any span in result { span.covers(moment, sensation) })
+        == (@clears_chance(moment, sensation) and every other in 0..max_sensations {
+          @weight(moment, other) <= @weight(moment, sensation)
+        })
+    }
+  }
+
+  spans.find((moment, sensation) => @dominates(moment, sensation))
+}
