@@ -1,7 +1,9 @@
 // Carries out the panel leader's requests.
+import cores
 import server/rules
-import ./protocol { LeaderRequest }
+import ./protocol { LeaderRequest, listing }
 import ./rejection { Rejection }
+import ./reports
 import ./sessions { Session }
 import ./state { database, State }
 import ./terms { Name }
@@ -29,13 +31,12 @@ pub fn respond(request: LeaderRequest) -> Text {
     }
     :sessions => listing(session_lines(database.state()))
     :recipes(name) => listing(recipe_lines(database.state().session(name)))
+    :report(name, report) => {
+      // A large report takes a while, and booths in other sessions mustn't wait for it.
+      state = database.state()
+      cores.compute(() => reports.write(state, name, report)) else fail Rejection.busy
+    }
   }
-}
-
-fn listing(lines: [Text]) -> Text {
-  var reply = "OK {lines.size}"
-  for line in lines { reply.add("\n{line}") }
-  reply
 }
 
 fn session_lines(state: State) -> List<Text> {

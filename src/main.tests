@@ -88,6 +88,8 @@ test "a booth can't use the leader's commands" {
       "CLOSE crisps",
       "SESSIONS",
       "RECIPES crisps",
+      "SEQUENCE crisps classic",
+      "SHARES crisps classic",
     )
     expect send("booth", request) == "ERR denied"
   })
@@ -265,6 +267,73 @@ test "a spoiled tasting can be discarded and done again, until the session close
     expect send("leader", "DISCARD crisps ann 417") == "OK"
     expect taste("booth", "ann", "417", ["salty"]) == "OK"
     expect send("leader", "CLOSE crisps\nDISCARD crisps ann 417") == "OK\nERR session_closed"
+  })
+}
+
+// ## Results
+
+const panel: [Str] = ["ann", "bo", "cy", "di", "ed", "flo"]
+
+test "the leader reads a recipe's sequence and shares, which a restart doesn't change" {
+  with_session(() => {
+    for seat, taster in panel {
+      middle = ["sweet", "bitter", "salty"][seat % 3]
+      last = if taster == "flo" { "bitter" } else { "salty" }
+      expect taste("booth", taster, "417", ["crunchy", "crunchy", middle, last]) == "OK"
+    }
+
+    expect send("leader", "CLOSE crisps") == "OK"
+    sequence = "OK 2 tasters=6 threshold=4\n0 50 crunchy\n75 100 salty"
+    expect send("leader", "SEQUENCE crisps classic") == sequence
+    expect send("leader", "SEQUENCE crisps light") == "OK 0 tasters=0 threshold=1"
+    expect send("leader", "SEQUENCE crisps deluxe") == "ERR no_such_recipe"
+
+    shares = send("leader", "SHARES crisps classic")
+    lines = shares.lines()
+    expect lines.size == 101 and lines[0] == "OK 100 tasters=6 threshold=4"
+    expect [lines[50], lines[51], lines[100]] == ["49 crunchy=100.0", "50", "99 salty=83.3"]
+
+    power_loss()
+    start([])
+    sign_in_leader("after")
+    expect send("after", "SEQUENCE crisps classic") == sequence
+  })
+}
+
+test "keen tasters can't carry a sensation by tasting a recipe under both of its codes" {
+  with_session(() => {
+    for taster in panel[..3] {
+      for code in ["417", "305"] { expect taste("booth", taster, code, ["bitter"]) == "OK" }
+    }
+
+    for taster in panel[3..] { expect taste("booth", taster, "417", ["sweet"]) == "OK" }
+    expect send("leader", "CLOSE crisps\nSEQUENCE crisps classic")
+      == "OK\nOK 0 tasters=6 threshold=4"
+  })
+}
+
+test "while a session is open, a right guess at a recipe gets the same reply as a wrong one" {
+  with_session(() => {
+    request = "{each("SEQUENCE crisps", "SHARES crisps")} {each("classic", "deluxe")}"
+    expect send("leader", request) == "ERR session_open"
+  })
+}
+
+test "a tasting that races the close is counted just if it's confirmed" {
+  with_session(() => {
+    _ = send("booth", "START crisps ann 417\nPRESS 0 sweet")
+    (stop, report) = simulate(
+      only: [],
+      () => tasks.all(
+        () => send("booth", "STOP 9"),
+        () => send("leader", "CLOSE crisps\nSEQUENCE crisps classic"),
+      ),
+    )
+    if stop == "OK" {
+      expect report == "OK\nOK 0 tasters=1 threshold=2"
+    } else {
+      expect stop == "ERR session_closed" and report == "OK\nOK 0 tasters=0 threshold=1"
+    }
   })
 }
 

@@ -1,4 +1,4 @@
-// Parses a line into a request. README.md lists the commands.
+// Parses a line into a request, and frames a reply of several lines. README.md lists the commands.
 import ./rejection { Rejection }
 import ./sessions { Sample }
 import ./state { Serving }
@@ -14,15 +14,25 @@ pub type LeaderRequest =
   | close(session: Name)
   | sessions
   | recipes(session: Name)
+  | report(session: Name, report: Report)
+
+pub type Report = sequence(recipe: Name) | shares(recipe: Name)
 
 pub type BoothRequest = start(Serving) | press(at: Elapsed, sensation: Name) | stop(at: Elapsed)
+
+// A listing's first line has the number of lines that follow, and then any remarks.
+pub fn listing(lines: [Text], remarks: Str = "") -> Text {
+  var reply = "OK {lines.size}{remarks}"
+  for line in lines { reply.add("\n{line}") }
+  reply
+}
 
 pub fn parse(line: [u8]) -> Request {
   text = line.utf8() else fail Rejection.unknown_command
   words = text.words().list()
   match words.first() else "" {
-    "OPEN" | "ENROLL" | "PROGRESS" | "DISCARD" | "CLOSE" | "SESSIONS" | "RECIPES" =>
-      :leader(parse_for_leader(words))
+    "OPEN" | "ENROLL" | "PROGRESS" | "DISCARD" | "CLOSE" | "SESSIONS" | "RECIPES" | "SEQUENCE"
+      | "SHARES" => :leader(parse_for_leader(words))
     "START" | "PRESS" | "STOP" => :booth(parse_for_booth(words))
     else => fail Rejection.unknown_command
   }
@@ -38,6 +48,8 @@ fn parse_for_leader(words: [Str]) -> LeaderRequest {
     ["CLOSE", session] => :close(parse_name(session))
     ["SESSIONS"] => :sessions
     ["RECIPES", session] => :recipes(parse_name(session))
+    ["SEQUENCE", session, recipe] => :report(parse_name(session), :sequence(parse_name(recipe)))
+    ["SHARES", session, recipe] => :report(parse_name(session), :shares(parse_name(recipe)))
     else => fail Rejection.bad_argument
   }
 }

@@ -12,6 +12,7 @@ pub type Rejection =
   | session_open  // Recipes and results are hidden until the session closes.
   | session_closed
   | no_such_session
+  | no_such_recipe
   | no_such_code
   | no_such_taster
   | no_such_sensation

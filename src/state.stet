@@ -95,6 +95,8 @@ pub fn State.tasters_of(self, session: Name) -> List<Name> {
 
 // ## Tastings
 
+pub fn State.tasting(self, serving: Serving) -> Tasting? { @tastings.get(serving.key()) }
+
 pub fn State.codes_tasted(self, session: Name, taster: Name) -> List<Code> {
   @tastings.all().under((session, taster)).keys().map(key => key.2)
 }

@@ -1,0 +1,66 @@
+// The results of a closed session, as the leader reads them.
+import ./profiles { Profile }
+import ./protocol { Report }
+import ./rejection { Rejection }
+import ./spans { Span }
+import ./state { Serving, State }
+import ./tallies { one_vote, Tally }
+import ./terms { moment_count, MomentIndex, Name, SensationIndex }
+
+// Returns the reply.
+pub fn write(state: State, session: Name, report: Report) -> Text {
+  names = state.session(session).sensations
+  match report {
+    :sequence(recipe) => {
+      profile = profile_of(state, session, recipe)
+      listing(profile.sequence().map(span => span_line(span, names)), [profile])
+    }
+    :shares(recipe) => {
+      profile = profile_of(state, session, recipe)
+      listing(List.filled_by(moment_count, moment => shares_line(profile, moment, names)), [
+        profile,
+      ])
+    }
+  }
+}
+
+fn profile_of(state: State, session: Name, recipe: Name) -> Profile {
+  plan = state.session(session)
+  samples = plan.unblind().filter(sample => sample.recipe == recipe)
+  if samples.is_empty() { fail Rejection.no_such_recipe }
+
+  var tally = Tally()
+  for taster in state.tasters_of(session) {
+    repeats =
+      samples.filter_map(sample => state.tasting(Serving { session, taster, code: sample.code }))
+    if not repeats.is_empty() { tally.add_taster(repeats) }
+  }
+
+  Profile(tally, plan.sensations.size)
+}
+
+// The first line says how many tasters each recipe had, and how many votes a sensation needed.
+fn listing(lines: [Text], profiles: [Profile]) -> Text {
+  tasters = profiles.map(profile => "{profile.tally.tasters}").join(",")
+  thresholds = profiles.map(profile => "{profile.threshold}").join(",")
+  protocol.listing(lines, " tasters={tasters} threshold={thresholds}")
+}
+
+fn span_line(span: Span, names: [Name]) -> Text {
+  "{span.start} {span.end} {names[span.sensation]}"
+}
+
+fn shares_line(profile: Profile, moment: MomentIndex, names: [Name]) -> Text {
+  var line = "{moment}"
+  for sensation in profile.sensations_at(moment) {
+    line.add(" {names[sensation]}={percent(profile, moment, sensation)}")
+  }
+
+  line
+}
+
+fn percent(profile: Profile, moment: MomentIndex, sensation: SensationIndex) -> Text {
+  all_votes = profile.tally.tasters * one_vote
+  tenths = (1_000 * profile.weight(moment, sensation) + all_votes / 2) / all_votes
+  "{tenths / 10}.{tenths % 10}"
+}
