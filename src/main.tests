@@ -90,6 +90,7 @@ test "a booth can't use the leader's commands" {
       "RECIPES crisps",
       "SEQUENCE crisps classic",
       "SHARES crisps classic",
+      "COMPARE crisps classic light",
     )
     expect send("booth", request) == "ERR denied"
   })
@@ -300,6 +301,24 @@ test "the leader reads a recipe's sequence and shares, which a restart doesn't c
   })
 }
 
+test "the leader reads where two recipes part ways" {
+  with_session(() => {
+    for taster in panel {
+      expect taste("booth", taster, "417", ["crunchy", "crunchy", "salty", "salty"]) == "OK"
+      if taster == "flo" { continue }
+      expect taste("booth", taster, "862", ["crunchy", "sweet", "salty", "bitter"]) == "OK"
+    }
+
+    expect send("leader", "CLOSE crisps") == "OK"
+    spans = "25 50 crunchy classic\n25 50 sweet light\n75 100 bitter light\n75 100 salty classic"
+    expect send("leader", "COMPARE crisps classic light")
+      == "OK 4 tasters=6,5 threshold=4,4\n{spans}"
+    expect send("leader", "COMPARE crisps light classic")
+      == "OK 4 tasters=5,6 threshold=4,4\n{spans}"
+    expect send("leader", "COMPARE crisps light deluxe") == "ERR no_such_recipe"
+  })
+}
+
 test "keen tasters can't carry a sensation by tasting a recipe under both of its codes" {
   with_session(() => {
     for taster in panel[..3] {
@@ -314,7 +333,7 @@ test "keen tasters can't carry a sensation by tasting a recipe under both of its
 
 test "while a session is open, a right guess at a recipe gets the same reply as a wrong one" {
   with_session(() => {
-    request = "{each("SEQUENCE crisps", "SHARES crisps")} {each("classic", "deluxe")}"
+    request = "{each("SEQUENCE crisps", "SHARES crisps", "COMPARE crisps light")} {each("classic", "deluxe")}"
     expect send("leader", request) == "ERR session_open"
   })
 }

@@ -16,7 +16,7 @@ pub type LeaderRequest =
   | recipes(session: Name)
   | report(session: Name, report: Report)
 
-pub type Report = sequence(recipe: Name) | shares(recipe: Name)
+pub type Report = sequence(recipe: Name) | shares(recipe: Name) | compare(first: Name, second: Name)
 
 pub type BoothRequest = start(Serving) | press(at: Elapsed, sensation: Name) | stop(at: Elapsed)
 
@@ -32,7 +32,7 @@ pub fn parse(line: [u8]) -> Request {
   words = text.words().list()
   match words.first() else "" {
     "OPEN" | "ENROLL" | "PROGRESS" | "DISCARD" | "CLOSE" | "SESSIONS" | "RECIPES" | "SEQUENCE"
-      | "SHARES" => :leader(parse_for_leader(words))
+      | "SHARES" | "COMPARE" => :leader(parse_for_leader(words))
     "START" | "PRESS" | "STOP" => :booth(parse_for_booth(words))
     else => fail Rejection.unknown_command
   }
@@ -50,6 +50,8 @@ fn parse_for_leader(words: [Str]) -> LeaderRequest {
     ["RECIPES", session] => :recipes(parse_name(session))
     ["SEQUENCE", session, recipe] => :report(parse_name(session), :sequence(parse_name(recipe)))
     ["SHARES", session, recipe] => :report(parse_name(session), :shares(parse_name(recipe)))
+    ["COMPARE", session, first, second] =>
+      :report(parse_name(session), :compare(parse_name(first), parse_name(second)))
     else => fail Rejection.bad_argument
   }
 }

@@ -1,4 +1,5 @@
 // The results of a closed session, as the leader reads them.
+import ./differences { leads }
 import ./profiles { Profile }
 import ./protocol { Report }
 import ./rejection { Rejection }
@@ -17,9 +18,16 @@ pub fn write(state: State, session: Name, report: Report) -> Text {
     }
     :shares(recipe) => {
       profile = profile_of(state, session, recipe)
-      listing(List.filled_by(moment_count, moment => shares_line(profile, moment, names)), [
-        profile,
-      ])
+      lines = List.filled_by(moment_count, moment => shares_line(profile, moment, names))
+      listing(lines, [profile])
+    }
+    :compare(first_recipe, second_recipe) => {
+      first = profile_of(state, session, first_recipe)
+      second = profile_of(state, session, second_recipe)
+      var found = leads(first, second).map(span => (span, first_recipe))
+      found.append(leads(second, first).map(span => (span, second_recipe)))
+      found.sort_by(((span, _)) => (span.start, span.sensation))
+      listing(found.map(((span, recipe)) => "{span_line(span, names)} {recipe}"), [first, second])
     }
   }
 }

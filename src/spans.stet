@@ -25,26 +25,48 @@ pub fn find(holds: pure fn(MomentIndex, SensationIndex) -> Bool) -> List<Span> {
     }
   }
 
+  join(
+    List.filled_by(
+      moment_count,
+      moment => List.filled_by(max_sensations, sensation => holds(moment, sensation)),
+    )
+  )
+}
+
+// `marks` has a row for each moment, and a column for each sensation.
+fn join(marks: [List<Bool>]) -> List<Span> {
+  require marks.size == moment_count and marks.all(row => row.size == max_sensations)
+
+  claim every span in result {
+    every moment in span.start..span.end { marks[moment][span.sensation] }
+  }
+
+  claim every moment in 0..moment_count {
+    every sensation in 0..max_sensations {
+      if marks[moment][sensation] { is_covered(result, moment, sensation) }
+    }
+  }
+
   var spans = List<Span>()
   for start in 0..moment_count {
     invariant every span in spans {
-      span.end == moment_count or not holds(span.end, span.sensation)
+      span.end == moment_count or not marks[span.end][span.sensation]
     }
 
     invariant every moment in 0..start {
       every each in 0..max_sensations {
-        if holds(moment, each) { is_covered(spans, moment, each) }
+        if marks[moment][each] { is_covered(spans, moment, each) }
       }
     }
 
     for sensation in 0..max_sensations {
       invariant every each in 0..sensation {
-        if holds(start, each) { is_covered(spans, start, each) }
+        if marks[start][each] { is_covered(spans, start, each) }
       }
 
-      if not holds(start, sensation) or (start > 0 and holds(start - 1, sensation)) { continue }
+      if not marks[start][sensation] or (start > 0 and marks[start - 1][sensation]) { continue }
       var end = start + 1
-      while end < moment_count and holds(end, sensation) { end += 1 }
+      while end < moment_count and marks[end][sensation] { end += 1 }
       spans.push(Span { start, end, sensation })
     }
   }
