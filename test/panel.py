@@ -1,0 +1,200 @@
+#!/usr/bin/env python3
+"""Streams random panels into the built server from many booths at once, kills and restarts it, and
+compares every report with a plain model in exact fractions. The runner sets PROGRAM and PORT."""
+import math
+import os
+import random
+import secrets
+import socket
+import subprocess
+from concurrent.futures import ThreadPoolExecutor
+from fractions import Fraction
+from itertools import groupby
+
+PORT = int(os.environ["PORT"])
+TOKENS = {"leader": secrets.token_hex(16), "booth": secrets.token_hex(16)}
+BOOTHS = 20
+
+
+# The model
+
+def stretch(presses, stop):
+    """Returns the sensation that's held at the middle of each percent of the mouthful."""
+    start = presses[0][0]
+    held, waiting = [], presses[::-1]
+    for moment in range(100):
+        while waiting and 200 * (waiting[-1][0] - start) <= (2 * moment + 1) * (stop - start):
+            _, sensation = waiting.pop()
+        held.append(sensation)
+    return held
+
+
+class Recipe:
+    def __init__(self, name, sensations, tastings_by_taster):
+        self.name = name
+        self.tasters = n = len(tastings_by_taster)
+        self.votes = [dict.fromkeys(sensations, Fraction(0)) for _ in range(100)]
+        for repeats in tastings_by_taster.values():
+            for votes, choices in zip(self.votes, zip(*(stretch(*each) for each in repeats))):
+                for sensation in set(choices):
+                    votes[sensation] += Fraction(choices.count(sensation), len(choices))
+
+        p = Fraction(1, len(sensations))
+        odds = [math.comb(n, k) * p**k * (1 - p) ** (n - k) for k in range(n + 1)]
+        self.threshold = next(k for k in range(n + 2) if sum(odds[k:]) < Fraction(5, 100))
+
+    def clears(self, moment, sensation):
+        return self.votes[moment][sensation] >= self.threshold
+
+    def dominates(self, moment, sensation):
+        votes = self.votes[moment]
+        return self.clears(moment, sensation) and votes[sensation] == max(votes.values())
+
+    def leads(self, other, moment, sensation):
+        if not self.clears(moment, sensation) or other.tasters == 0:
+            return False
+        a, b = self.votes[moment][sensation], other.votes[moment][sensation]
+        pooled = (a + b) / (self.tasters + other.tasters)
+        h = Fraction(1, self.tasters) + Fraction(1, other.tasters)
+        gap = a / self.tasters - b / other.tasters
+        return gap - h / 2 > 1.96 * math.sqrt(pooled * (1 - pooled) * h)
+
+    def shares(self, moment):
+        line = str(moment)
+        for sensation, votes in sorted(self.votes[moment].items(), key=lambda pair: -pair[1]):
+            if self.clears(moment, sensation):
+                tenths = math.floor(1000 * votes / self.tasters + Fraction(1, 2))
+                line += f" {sensation}={tenths / 10:.1f}"
+        return line
+
+
+def spans(sensations, remark_at):
+    """Returns a line for each run of moments with the same remark, leaving out those with none."""
+    found = []
+    for sensation in sensations:
+        for remark, run in groupby(range(100), lambda moment: remark_at(moment, sensation)):
+            moments = list(run)
+            if remark is not None:
+                found.append((moments[0], f"{moments[0]} {moments[-1] + 1} {sensation}{remark}"))
+    return [line for _, line in sorted(found, key=lambda pair: pair[0])]
+
+
+def listing(lines, *recipes):
+    tasters = ",".join(str(recipe.tasters) for recipe in recipes)
+    thresholds = ",".join(str(recipe.threshold) for recipe in recipes)
+    return [f"OK {len(lines)} tasters={tasters} threshold={thresholds}"] + lines
+
+
+def expected_reports(session, sensations, first, second):
+    def leader_at(moment, sensation):
+        for one, other in [(first, second), (second, first)]:
+            if one.leads(other, moment, sensation):
+                return f" {one.name}"
+
+    differences = listing(spans(sensations, leader_at), first, second)
+    reports = {f"COMPARE {session} {first.name} {second.name}": differences}
+    for recipe in [first, second]:
+        sequence = spans(sensations, lambda *at: "" if recipe.dominates(*at) else None)
+        reports[f"SEQUENCE {session} {recipe.name}"] = listing(sequence, recipe)
+        shares = [recipe.shares(moment) for moment in range(100)]
+        reports[f"SHARES {session} {recipe.name}"] = listing(shares, recipe)
+    return reports
+
+
+# The server
+
+def start_server():
+    settings = {f"{role.upper()}_TOKENS": f"{role}:{token}" for role, token in TOKENS.items()}
+    command = [os.environ["PROGRAM"], "--listen", f"127.0.0.1:{PORT}"]
+    server = subprocess.Popen(command, env=os.environ | settings, stdout=subprocess.PIPE)
+    assert server.stdout.readline().startswith(b"listening")
+    return server
+
+
+class Client:
+    def __init__(self, role):
+        self.socket = socket.create_connection(("127.0.0.1", PORT), timeout=120)
+        self.replies = self.socket.makefile()
+        self.do(f"LOGIN {role} {TOKENS[role]}")
+
+    def do(self, *lines):
+        self.socket.sendall("".join(f"{line}\n" for line in lines).encode())
+        replies = [self.replies.readline().rstrip("\n") for _ in lines]
+        assert all(reply.startswith("OK") for reply in replies), (lines[0], replies)
+        return replies
+
+    def read_listing(self, request):
+        [first] = self.do(request)
+        return [first] + [self.replies.readline().rstrip("\n") for _ in range(int(first.split()[1]))]
+
+
+def stream(session, servings):
+    booth = Client("booth")
+    for taster, code, (presses, stop) in servings:
+        lines = [f"PRESS {at} {sensation}" for at, sensation in presses]
+        booth.do(f"START {session} {taster} {code}", *lines, f"STOP {stop}")
+
+
+# The panels
+
+def chew(rng, story, sensations, press_count):
+    """Returns a tasting that mostly follows the recipe's story, at the taster's own pace."""
+    stop = rng.choice([2, 200, 20_000, 3_600_000])
+    times = sorted(rng.randrange(stop) for _ in range(press_count))
+    felt = lambda at: story[at * len(story) // stop] if rng.random() < 0.7 else rng.choice(sensations)
+    return [(at, felt(at)) for at in times], stop
+
+
+def run_session(rng, session, taster_count, sensation_count, repeats, attendance, spare_codes=0):
+    """Runs a session of two recipes up to its close, and returns the reports that it should give."""
+    sensations = [f"sensation-{i:022}" for i in range(sensation_count)]
+    tasters = [f"taster-{i:025}" for i in range(taster_count)]
+    samples = {100_000 + i: ["classic", "light"][i % 2] for i in range(2 * repeats)}
+    spares = {200_000 + i: f"spare-{i:026}" for i in range(spare_codes)}
+    plan = ",".join(f"{code}={recipe}" for code, recipe in (samples | spares).items())
+    leader = Client("leader")
+    leader.do(f"OPEN {session} {','.join(sensations)} {plan}", f"ENROLL {session} {','.join(tasters)}")
+
+    stories = {recipe: rng.choices(sensations, k=3) for recipe in ["classic", "light"]}
+    servings, tastings = [], {recipe: {} for recipe in stories}
+    for taster in tasters:
+        for code, recipe in samples.items():
+            if rng.random() < attendance:
+                press_count = 1000 if rng.random() < 0.01 else rng.randint(1, 12)
+                tasting = chew(rng, stories[recipe], sensations, press_count)
+                servings.append((taster, code, tasting))
+                tastings[recipe].setdefault(taster, []).append(tasting)
+
+    rng.shuffle(servings)
+    with ThreadPoolExecutor(BOOTHS) as booths:
+        list(booths.map(lambda booth: stream(session, servings[booth::BOOTHS]), range(BOOTHS)))
+    leader.do(f"CLOSE {session}")
+    recipes = [Recipe(name, sensations, found) for name, found in tastings.items()]
+    return expected_reports(session, sensations, *recipes)
+
+
+def main():
+    rng = random.Random(1)
+    server = start_server()
+    try:
+        reports = run_session(rng, "largest", 500, 20, 16, attendance=1, spare_codes=168)
+        for i in range(30):
+            sizes = rng.randint(1, 30), rng.randint(2, 12), rng.randint(1, 7)
+            reports |= run_session(rng, f"s{i}", *sizes, attendance=rng.choice([0.2, 0.7, 1]))
+
+        server.kill()
+        server.wait()
+        server = start_server()
+        leader = Client("leader")
+        for request, expected in reports.items():
+            found = leader.read_listing(request)
+            assert found == expected, (request, found, expected)
+        assert sum(len(lines) > 1 for request, lines in reports.items() if "COMPARE" in request) >= 10
+
+        server.terminate()
+        assert server.wait(10) == 0
+    finally:
+        server.kill()
+
+
+main()
