@@ -2,7 +2,8 @@
 
 ## Open questions
 - **Which test against chance?** The spec names none. Sensory labs often use a normal approximation, by which a lone taster can clear chance. This program uses the exact binomial test, one-sided at 5%, so its threshold is often one taster higher than theirs.
-- **Which test for two recipes?** It's the usual comparison of two proportions, two-sided at 5%, with Yates's correction for small panels. It treats the two groups of tasters as unrelated, even if they're the same people. Neither test is adjusted for being made at 100 moments, so a stretch of a moment or two may be luck.
+- **Which test for two recipes?** It's the usual comparison of two proportions, two-sided at 5%, with Yates's correction for small panels. It treats the two groups of tasters as unrelated, even if they're the same people.
+- **Should the tests allow for being made many times?** As is usual for this method, each is at 5% for one sensation at one moment. So a short stretch may be luck, above all with a small panel and many sensations.
 - **Where does a mouthful begin?** At the first press, so that a slow starter lines up with a quick one. The wait before it is saved, but isn't counted.
 - **Hidden from whom?** From everyone, including the leader who gave the names. So there are no results before the session closes.
 
@@ -14,3 +15,13 @@
 5. A tasting that the server has confirmed is never lost or counted twice, and one that was cut short is never counted.
 6. Once a session has closed, its results never change.
 7. A booth can't do what only the panel leader may, and a stranger can't do anything.
+
+## Other rules
+- Of two presses in the same millisecond, the second counts.
+- Sensations that tie, or spans that start together, are listed in the order that `OPEN` gave the sensations.
+- A session's sensations and codes can't be changed after `OPEN`, and a session is never deleted.
+- `CLOSE` doesn't wait for tastings that are under way. Their `STOP` is refused.
+- Repeating `CLOSE`, or enrolling someone again, does no harm and gets `OK`.
+- Every leader can run every session, and every booth can send any enrolled taster's tasting.
+- The server hangs up after a failed sign-in, a line that isn't a command (even an empty one), or a line of over 32 KB. It also does after a minute of silence before the sign-in, or two hours after it.
+- The server won't start if one token is both a booth's and a leader's.
