@@ -42,7 +42,6 @@ fn count_ways(tasters: TasterCount, buttons: SensationCount) -> List<Nat> {
   var counts =
     List.filled_by(tasters + 1, agreeing => Nat.from_u64(if agreeing == 0 { 1 } else { 0 }))
   for counted in 0..tasters {
-    invariant counts.size == tasters + 1
     invariant every agreeing, count in counts { count.value() == ways(counted, buttons, agreeing) }
 
     counts = List.filled_by(

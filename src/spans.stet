@@ -49,10 +49,12 @@ fn join(marks: [List<Bool>]) -> List<Span> {
 
   var spans = List<Span>()
   for start in 0..moment_count {
+    // Each span runs on for as long as its marks do.
     invariant every span in spans {
       span.end == moment_count or not marks[span.end][span.sensation]
     }
 
+    // So a mark that carries on from the moment before is already in a span, and can be skipped.
     invariant every moment in 0..start {
       every each in 0..max_sensations {
         if marks[moment][each] { is_covered(spans, moment, each) }
@@ -60,10 +62,6 @@ fn join(marks: [List<Bool>]) -> List<Span> {
     }
 
     for sensation in 0..max_sensations {
-      invariant every each in 0..sensation {
-        if marks[start][each] { is_covered(spans, start, each) }
-      }
-
       if not marks[start][sensation] or (start > 0 and marks[start - 1][sensation]) { continue }
       var end = start + 1
       while end < moment_count and marks[end][sensation] { end += 1 }

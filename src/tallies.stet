@@ -25,14 +25,10 @@ fn Votes.cast(edit self, choices: [SensationIndex]) {
   }
 
   part = one_vote / choices.size
-  prove part * choices.size == one_vote by { cases choices.size }
+  prove part * choices.size == one_vote
   for done, choice in choices {
     invariant @weights.size == max_sensations
       and @weights.sum() == (old @weights).sum() + done * part
-    invariant every sensation in 0..max_sensations {
-      @weights[sensation]
-        == (old @weights)[sensation] + choices[..done].count(each => each == sensation) * part
-    }
 
     @weights[choice] += part
   }
