@@ -41,6 +41,8 @@ pub fn leads(leader: Profile, other: Profile) -> List<Span> {
     }
   }
 
+  claim spans.are_whole_and_in_order(result)
+
   spans.find((moment, sensation) => {
     leader.clears_chance(moment, sensation)
       and share(leader, moment, sensation).is_clearly_above(share(other, moment, sensation))

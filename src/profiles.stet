@@ -60,5 +60,7 @@ pub fn Profile.sequence(self) -> List<Span> {
     }
   }
 
+  claim spans.are_whole_and_in_order(result)
+
   spans.find((moment, sensation) => @dominates(moment, sensation))
 }

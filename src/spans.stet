@@ -9,8 +9,26 @@ pub spec fn Span.covers(self, moment: Int, sensation: Int) -> Bool {
   @start <= moment < @end and @sensation == sensation
 }
 
-spec fn is_covered(spans: [Span], moment: Int, sensation: Int) -> Bool {
+pub spec fn is_covered(spans: [Span], moment: Int, sensation: Int) -> Bool {
   any span in spans { span.covers(moment, sensation) }
+}
+
+// Spans that start together are in the order of their sensations.
+spec fn Span.is_before(self, other: Span) -> Bool {
+  @start < other.start or (@start == other.start and @sensation < other.sensation)
+}
+
+// The spans are in order, and there's a gap between any two of one sensation. So no stretch is cut
+// in pieces or listed twice.
+pub spec fn are_whole_and_in_order(spans: [Span]) -> Bool {
+  every later in 0..spans.size {
+    every earlier in 0..later {
+      spans[earlier].is_before(spans[later])
+        and if spans[earlier].sensation == spans[later].sensation {
+          spans[earlier].end < spans[later].start
+        }
+    }
+  }
 }
 
 // Returns the longest spans throughout which `holds` is true, in the order in which they start.
@@ -24,6 +42,8 @@ pub fn find(holds: pure fn(MomentIndex, SensationIndex) -> Bool) -> List<Span> {
       if holds(moment, sensation) { is_covered(result, moment, sensation) }
     }
   }
+
+  claim are_whole_and_in_order(result)
 
   join(
     List.filled_by(
@@ -47,8 +67,12 @@ fn join(marks: [List<Bool>]) -> List<Span> {
     }
   }
 
+  claim are_whole_and_in_order(result)
+
   var spans = List<Span>()
   for start in 0..moment_count {
+    invariant are_whole_and_in_order(spans) and every span in spans { span.start < start }
+
     // Each span runs on for as long as its marks do.
     invariant every span in spans {
       span.end == moment_count or not marks[span.end][span.sensation]
@@ -62,6 +86,11 @@ fn join(marks: [List<Bool>]) -> List<Span> {
     }
 
     for sensation in 0..max_sensations {
+      invariant are_whole_and_in_order(spans)
+      invariant every span in spans {
+        span.start < start or (span.start == start and span.sensation < sensation)
+      }
+
       if not marks[start][sensation] or (start > 0 and marks[start - 1][sensation]) { continue }
       var end = start + 1
       while end < moment_count and marks[end][sensation] { end += 1 }
