@@ -2,13 +2,33 @@
 import ./profiles { Profile }
 import ./spans { Span }
 import ./tallies { one_vote }
-import ./terms { MomentIndex, SensationIndex }
+import ./terms { max_sensations, moment_count, MomentIndex, SensationIndex }
 
 // 1.96 squared, in ten-thousandths, for a two-sided test at the 5% level.
 const critical_z_squared = 38_416
 
 // A sensation's weight at one moment, and the number of tasters who could have given it.
 data Share { weight: Int, tasters: Int }
+
+// The same test in its other usual form, as chi-squared with Yates's correction. The two rows of
+// the table are the recipes: `a` and `c` are the weight for a sensation, and `b` and `d` the rest.
+//
+//     ad - bc > n/2   and   n * (ad - bc - n/2)^2 / ((a + b)(c + d)(a + c)(b + d)) > 3.8416
+spec fn is_significant(a: Int, b: Int, c: Int, d: Int) -> Bool {
+  n = a + b + c + d
+  twice_excess = 2 * (a * d - b * c) - n * one_vote
+  margins = (a + b) * (c + d) * (a + c) * (b + d)
+  twice_excess > 0 and 10_000 * n * twice_excess * twice_excess > 38_416 * 4 * margins * one_vote
+}
+
+spec fn Share.is_significantly_above(self, other: Share) -> Bool {
+  is_significant(
+    @weight,
+    @tasters * one_vote - @weight,
+    other.weight,
+    other.tasters * one_vote - other.weight,
+  )
+}
 
 // The test for two proportions, with Yates's correction. If p and q are the shares, m and n the
 // numbers of tasters, s the share of both groups together, and h = 1/m + 1/n, it asks whether
@@ -17,6 +37,8 @@ data Share { weight: Int, tasters: Int }
 //
 // Both sides are squared and multiplied out, so that nothing is rounded.
 fn Share.is_clearly_above(self, other: Share) -> Bool {
+  claim result == @is_significantly_above(other)
+
   tasters = i128(@tasters) + other.tasters
   chosen = i128(@weight) + other.weight
   not_chosen = tasters * one_vote - chosen
@@ -30,8 +52,33 @@ fn share(profile: Profile, moment: MomentIndex, sensation: SensationIndex) -> Sh
   Share { weight: profile.weight(moment, sensation), tasters: profile.tally.tasters }
 }
 
+pub spec fn is_ahead(
+  leader: Profile,
+  other: Profile,
+  moment: MomentIndex,
+  sensation: SensationIndex,
+) -> Bool {
+  ours = leader.weight(moment, sensation)
+  theirs = other.weight(moment, sensation)
+  leader.clears_chance(moment, sensation)
+    and is_significant(
+      ours,
+      leader.tally.tasters * one_vote - ours,
+      theirs,
+      other.tally.tasters * one_vote - theirs,
+    )
+}
+
 // Returns the spans in which a sensation is chosen more in one recipe than in the other.
 pub fn leads(leader: Profile, other: Profile) -> List<Span> {
+  // **Differences.** They're just the moments at which a sensation clears chance in this recipe,
+  // and its share is significantly higher than in the other.
+  claim every moment in 0..moment_count {
+    every sensation in 0..max_sensations {
+      spans.is_covered(result, moment, sensation) == is_ahead(leader, other, moment, sensation)
+    }
+  }
+
   // A difference never reports a sensation that's down to chance, or names the wrong recipe.
   claim every span in result {
     every moment in span.start..span.end {
@@ -47,4 +94,29 @@ pub fn leads(leader: Profile, other: Profile) -> List<Span> {
     leader.clears_chance(moment, sensation)
       and share(leader, moment, sensation).is_clearly_above(share(other, moment, sensation))
   })
+}
+
+// Whatever the formula says, one panel never tells two recipes apart by three votes or fewer.
+pub proof fn a_small_gap_is_never_a_difference(tasters: Int, ours: Int, theirs: Int) {
+  all = tasters * one_vote
+
+  require 0 <= ours <= all and 0 <= theirs <= all and ours - theirs <= 3 * one_vote
+
+  claim not is_significant(ours, all - ours, theirs, all - theirs)
+
+  gap = ours - theirs
+  excess = gap - one_vote
+  if excess <= 0 { return }
+  columns = (ours + theirs) * (2 * all - ours - theirs)
+  prove columns >= gap * all by { cases ours + theirs >= all }
+  prove 3 * excess * excess <= 4 * one_vote * gap
+  prove 3 * excess * excess * all <= 4 * one_vote * columns
+  prove 3 * excess * excess * all * all * all <= 4 * one_vote * columns * all * all
+}
+
+// But a gap between all of four or more tasters and none of them is always significant.
+pub proof fn all_against_none_is_a_difference(tasters: Int) {
+  require tasters >= 4
+
+  claim is_significant(tasters * one_vote, 0, 0, tasters * one_vote)
 }
