@@ -36,6 +36,10 @@ pub fn Session.new(sensations: [Name], samples: [Sample]) -> Session {
 
 pub fn Session.has_code(self, code: Code) -> Bool { @samples.any(sample => sample.code == code) }
 
+pub fn Session.has_plan_of(self, other: Session) -> Bool {
+  @sensations == other.sensations and @samples == other.samples
+}
+
 pub fn Session.close(edit self) {
   claim self == Session { ..old self, is_closed: true }
 

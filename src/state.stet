@@ -32,6 +32,19 @@ pub State is saved_state.Stored {
     kept_closed_is_final = tx.keeps_rule("a closed session never changes", closed_is_final)
     proved require kept_closed_is_final
 
+    plan_is_fixed = after.sessions.all_changes(before.sessions, (_, was, now) => match (was, now) {
+      (none, _) => true
+      (some(earlier), some(later)) => later.has_plan_of(earlier)
+      (some(_), none) => false
+    })
+
+    kept_plan_is_fixed = tx.keeps_rule("a session is never removed or replanned", plan_is_fixed)
+    proved require kept_plan_is_fixed
+
+    stays_enrolled = after.tasters.all_changes(before.tasters, (_, _, now) => now is not none)
+    kept_stays_enrolled = tx.keeps_rule("a taster is never removed", stays_enrolled)
+    proved require kept_stays_enrolled
+
     only_while_open = after.tasters.all_changes(
       before.tasters,
       (key, _, _) => before.is_open(key.0),
@@ -44,6 +57,28 @@ pub State is saved_state.Stored {
       after.tastings.all_changes(before.tastings, (_, was, now) => was is none or now is none)
     kept_never_replaced = tx.keeps_rule("one tasting never replaces another", never_replaced)
     proved require kept_never_replaced
+
+    // The reports only look for enrolled tasters' tastings of the session's codes.
+    can_be_counted = after.tastings.all_changes(
+      before.tastings,
+      (key, _, now) => now is none
+        or (after.tasters.has((key.0, key.1))
+          and after.sessions.get(key.0) is some(session)
+          and session.has_code(key.2)),
+    )
+    kept_can_be_counted =
+      tx.keeps_rule("a tasting has an enrolled taster and a known code", can_be_counted)
+    proved require kept_can_be_counted
+
+    growth = after.tastings.size() - before.tastings.size()
+    removed_alone = after.tastings.all_changes(before.tastings, (_, _, now) => if now is none {
+      growth == -1
+    } else {
+      growth > 0
+    })
+
+    kept_removed_alone = tx.keeps_rule("tastings are only removed one at a time", removed_alone)
+    proved require kept_removed_alone
   }
 }
 
@@ -80,6 +115,10 @@ pub fn State.enroll(edit self, session: Name, tasters: [Name]) {
   for taster in tasters {
     invariant every key: (Name, Name) {
       key.0 == session or @tasters.row(key) == (old @tasters).row(key)
+    }
+
+    invariant every key: (Name, Name) {
+      (old @tasters).row(key) is none or @tasters.row(key) is not none
     }
 
     @tasters.put((session, taster), Enrolled {})
