@@ -1,8 +1,8 @@
 // Carries out a booth's requests. The presses stay with the connection until the stop, and are then
 // saved in one change, so a tasting that's cut short leaves nothing behind.
-import server/rules
 import ./protocol { BoothRequest }
 import ./rejection { Rejection }
+import ./saving
 import ./state { database, Serving }
 import ./tastings { Press, Recording }
 import ./terms { Name, SensationIndex }
@@ -32,7 +32,7 @@ pub fn Booth.respond(edit self, request: BoothRequest) -> Text {
     :stop(at) => {
       underway = @underway.take() else fail Rejection.not_started
       tasting = underway.recording.stop(at)
-      database.change(rules.no_caller(), (state, _) => state.add_tasting(underway.serving, tasting))
+      saving.save(:add_tasting(underway.serving, tasting))
       "OK"
     }
   }

@@ -1,34 +1,21 @@
 // Carries out the panel leader's requests.
 import cores
-import server/rules
 import ./protocol { LeaderRequest, listing }
 import ./rejection { Rejection }
 import ./reports
+import ./saving
 import ./sessions { Session }
-import ./state { database, State }
+import ./state { Change, database, State }
 import ./terms { Name }
 
 // Returns the reply, once any change is on disk.
 pub fn respond(request: LeaderRequest) -> Text {
   match request {
-    :open(name, sensations, samples) => {
-      session = Session(sensations, samples)
-      database.change(rules.no_caller(), (state, _) => state.open_session(name, session))
-      "OK"
-    }
-    :enroll(name, tasters) => {
-      database.change(rules.no_caller(), (state, _) => state.enroll(name, tasters))
-      "OK"
-    }
+    :open(name, sensations, samples) => confirm(:open(name, Session(sensations, samples)))
+    :enroll(name, tasters) => confirm(:enroll(name, tasters))
     :progress(name) => listing(progress_lines(database.state(), name))
-    :discard(serving) => {
-      database.change(rules.no_caller(), (state, _) => state.discard_tasting(serving))
-      "OK"
-    }
-    :close(name) => {
-      database.change(rules.no_caller(), (state, _) => state.close_session(name))
-      "OK"
-    }
+    :discard(serving) => confirm(:discard(serving))
+    :close(name) => confirm(:close(name))
     :sessions => listing(session_lines(database.state()))
     :recipes(name) => listing(recipe_lines(database.state().session(name)))
     :report(name, report) => {
@@ -37,6 +24,11 @@ pub fn respond(request: LeaderRequest) -> Text {
       cores.compute(() => reports.write(state, name, report)) else fail Rejection.busy
     }
   }
+}
+
+fn confirm(change: Change) -> Text {
+  saving.save(change)
+  "OK"
 }
 
 fn session_lines(state: State) -> List<Text> {

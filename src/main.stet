@@ -10,8 +10,15 @@ import tasks
 import server/listener
 import server/saved_state
 import ./access
+import ./saving
 import ./state { database }
 import ./talk
+
+// Every change goes through `save`, and so has the claims of `State.apply`.
+claim never uses saved_state.Database.change except [saving.save]
+
+// Only a request can save anything, and `talk.respond` says which requests can save what.
+claim never uses saving.save except [talk.respond]
 
 data Options is cli.Cli {
   listen: net.Address,  // where the booths and the panel leader connect

@@ -271,6 +271,20 @@ test "a spoiled tasting can be discarded and done again, until the session close
   })
 }
 
+test "a discard leaves the same taster's, code's and session's other tastings" {
+  with_session(() => {
+    expect send("leader", "OPEN crisps-2 a,b 417=classic\nENROLL crisps-2 ann") == "OK\nOK"
+    expect send("booth", "START crisps-2 ann 417\nPRESS 0 a\nSTOP 9") == "OK a,b\nOK\nOK"
+    for (taster, code) in [("ann", "417"), ("ann", "305"), ("bo", "417")] {
+      expect taste("booth", taster, code, ["sweet"]) == "OK"
+    }
+
+    expect send("leader", "DISCARD crisps ann 417") == "OK"
+    expect send("leader", "PROGRESS crisps") == "OK 6\nann 305\nbo 417\ncy\ndi\ned\nflo"
+    expect send("leader", "PROGRESS crisps-2") == "OK 1\nann 417"
+  })
+}
+
 // ## Results
 
 const panel: [Str] = ["ann", "bo", "cy", "di", "ed", "flo"]

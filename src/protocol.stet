@@ -39,6 +39,13 @@ pub fn parse(line: [u8]) -> Request {
 }
 
 fn parse_for_leader(words: [Str]) -> LeaderRequest {
+  // These two can't be undone.
+  claim if succeeds and result is :discard(serving) {
+    words == ["DISCARD", serving.session[..], serving.taster[..], serving.code[..]]
+  }
+
+  claim if succeeds and result is :close(session) { words == ["CLOSE", session[..]] }
+
   match words {
     ["OPEN", session, sensations, samples] =>
       :open(parse_name(session), parse_names(sensations), parse_samples(samples))

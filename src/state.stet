@@ -82,6 +82,55 @@ pub State is saved_state.Stored {
   }
 }
 
+// ## Changes
+
+pub type Change =
+  | open(name: Name, session: Session)
+  | enroll(session: Name, tasters: List<Name>)
+  | add_tasting(serving: Serving, tasting: Tasting)
+  | discard(Serving)
+  | close(session: Name)
+
+// This is the only way for another module to edit the tables.
+pub fn State.apply(edit self, change: Change) {
+  // **Nothing is lost.** A tasting stays as it is, unless the change is the discard that names it.
+  claim every serving: Serving {
+    if (old self).saved(serving) is some(tasting) and change != :discard(serving) {
+      @saved(serving) == some(tasting)
+    }
+  }
+
+  // Nor does a tasting appear that wasn't sent.
+  claim every serving: Serving {
+    if (old self).saved(serving) is none and @saved(serving) is some(tasting) {
+      change == :add_tasting(serving, tasting)
+    }
+  }
+
+  // A tasting is accepted just when it's wanted, and a discard just when there's something to undo.
+  claim if change is :add_tasting(serving, tasting) {
+    succeeds == (old self).awaits(serving) and if succeeds { @saved(serving) == some(tasting) }
+  }
+
+  claim if change is :discard(serving) {
+    succeeds == ((old self).is_open(serving.session) and (old self).saved(serving) is not none)
+      and if succeeds { @saved(serving) is none }
+  }
+
+  // A session stays open, and so stays blind, until the close that names it.
+  claim every name: Name {
+    if (old self).is_open(name) { @is_open(name) == (change != :close(name)) }
+  }
+
+  match change {
+    :open(name, session) => @open_session(name, session)
+    :enroll(session, tasters) => @enroll(session, tasters)
+    :add_tasting(serving, tasting) => @add_tasting(serving, tasting)
+    :discard(serving) => @discard_tasting(serving)
+    :close(session) => @close_session(session)
+  }
+}
+
 // ## Sessions
 
 pub fn State.session(self, name: Name) -> Session {
@@ -92,14 +141,14 @@ fn State.is_open(self, name: Name) -> Bool {
   @sessions.get(name) is some(session) and not session.is_closed
 }
 
-pub fn State.open_session(edit self, name: Name, session: Session) {
+fn State.open_session(edit self, name: Name, session: Session) {
   if @sessions.has(name) { fail Rejection.session_exists }
   if @sessions.size() >= max_sessions { fail Rejection.too_many }
   @sessions.insert(name, session)
 }
 
 // Closing a session again does nothing, so it's safe to retry.
-pub fn State.close_session(edit self, name: Name) {
+fn State.close_session(edit self, name: Name) {
   var session = @session(name)
   if session.is_closed { return }
   session.close()
@@ -110,7 +159,7 @@ pub fn State.close_session(edit self, name: Name) {
 
 // Only enrolled tasters can taste, or a name mistyped at a booth would give its owner a second
 // vote. Enrolling someone again does nothing.
-pub fn State.enroll(edit self, session: Name, tasters: [Name]) {
+fn State.enroll(edit self, session: Name, tasters: [Name]) {
   if @session(session).is_closed { fail Rejection.session_closed }
   for taster in tasters {
     invariant every key: (Name, Name) {
@@ -134,6 +183,18 @@ pub fn State.tasters_of(self, session: Name) -> List<Name> {
 
 // ## Tastings
 
+pub spec fn State.saved(self, serving: Serving) -> Tasting? {
+  @tastings.row((serving.session, serving.taster, serving.code))
+}
+
+pub spec fn State.awaits(self, serving: Serving) -> Bool {
+  @sessions.row(serving.session) is some(session)
+    and not session.is_closed
+    and session.has_code(serving.code)
+    and @tasters.row((serving.session, serving.taster)) is not none
+    and @saved(serving) is none
+}
+
 pub fn State.tasting(self, serving: Serving) -> Tasting? { @tastings.get(serving.key()) }
 
 pub fn State.codes_tasted(self, session: Name, taster: Name) -> List<Code> {
@@ -150,12 +211,12 @@ pub fn State.check_can_taste(self, serving: Serving) {
   if not session.has_code(serving.code) { fail Rejection.no_such_code }
 }
 
-pub fn State.add_tasting(edit self, serving: Serving, tasting: Tasting) {
+fn State.add_tasting(edit self, serving: Serving, tasting: Tasting) {
   @check_can_taste(serving)
   @tastings.insert(serving.key(), tasting)
 }
 
-pub fn State.discard_tasting(edit self, serving: Serving) {
+fn State.discard_tasting(edit self, serving: Serving) {
   if @session(serving.session).is_closed { fail Rejection.session_closed }
   if not @tastings.has(serving.key()) { fail Rejection.no_such_tasting }
   @tastings.remove(serving.key())

@@ -7,6 +7,7 @@ import ./booth { Booth }
 import ./leader
 import ./protocol
 import ./rejection { Rejection }
+import ./saving
 
 const max_login_size = 512
 const max_line_size = 32 << 10  // There's room for the longest lists that the limits allow.
@@ -54,6 +55,17 @@ pub fn handle_connection(edit connection: listener.Connection, tokens: access.To
 
 fn respond(role: Role, edit station: Booth, line: [u8]) -> Text {
   claim if role is not :leader { leader.respond never called }
+
+  // A booth can only add tastings, and only the leader's DISCARD of a tasting removes it.
+  claim before saving.save(change) {
+    match change {
+      :add_tasting(_, _) => role is :booth
+      :open(_, _) | :enroll(_, _) => role is :leader
+      :discard(serving) =>
+        role is :leader and protocol.parse(line) returned :leader(:discard(serving))
+      :close(name) => role is :leader and protocol.parse(line) returned :leader(:close(name))
+    }
+  }
 
   match (role, protocol.parse(line)) {
     (:leader, :leader(request)) => leader.respond(request)
