@@ -3,7 +3,7 @@
 import ./protocol { BoothRequest }
 import ./rejection { Rejection }
 import ./saving
-import ./state { database, Serving }
+import ./state { database, Serving, State }
 import ./tastings { Press, Recording }
 import ./terms { Name, SensationIndex }
 
@@ -15,14 +15,32 @@ pub fn Booth.new() -> Booth { Booth {} }
 
 // Returns the reply, once any change is on disk.
 pub fn Booth.respond(edit self, request: BoothRequest) -> Text {
+  // A press is added to the others, as the sensation that it names.
+  claim if succeeds and request is :press(at, name) {
+    old @underway is some(was)
+      and was.sensations.find(name) is some(index)
+      and @underway is some(now)
+      and now.serving == was.serving
+      and now.sensations == was.sensations
+      and now.recording.presses
+        == was.recording.presses + [Press { at, sensation: SensationIndex(index) }]
+  }
+
+  // Only a stop saves anything, and it saves just what was streamed.
+  claim before saving.save(change) {
+    request is :stop(at)
+      and old @underway is some(underway)
+      and change is :add_tasting(serving, tasting)
+      and serving == underway.serving
+      and tasting.presses == underway.recording.presses
+      and tasting.stopped_at == at
+  }
+
+  // It's only confirmed once it's on disk.
+  claim if succeeds and request is :stop(_) { saving.save returned _ and @underway is none }
+
   match request {
-    :start(serving) => {
-      state = database.state()
-      state.check_can_taste(serving)
-      sensations = state.session(serving.session).sensations
-      @underway = Underway { serving, sensations }
-      "OK {sensations.map(name => name[..]).join(",")}"
-    }
+    :start(serving) => @start(database.state(), serving)
     :press(at, name) => {
       edit underway = @underway else fail Rejection.not_started
       index = underway.sensations.find(name) else fail Rejection.no_such_sensation
@@ -36,6 +54,23 @@ pub fn Booth.respond(edit self, request: BoothRequest) -> Text {
       "OK"
     }
   }
+}
+
+pub fn Booth.start(edit self, state: State, serving: Serving) -> Text {
+  claim succeeds == state.awaits(serving)
+
+  // It forgets whatever was pressed before, and the buttons are the session's own.
+  claim if succeeds {
+    @underway is some(underway)
+      and underway.serving == serving
+      and underway.recording.presses.is_empty()
+      and underway.sensations == state.session(serving.session).sensations
+  }
+
+  state.check_can_taste(serving)
+  sensations = state.session(serving.session).sensations
+  @underway = Underway { serving, sensations }
+  "OK {sensations.map(name => name[..]).join(",")}"
 }
 
 // Call this after any refusal. A booth may send its lines without waiting for the replies, and its

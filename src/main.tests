@@ -185,6 +185,14 @@ test "any refusal abandons the tasting, so that none is saved with a gap" {
   })
 }
 
+test "a new start abandons the tasting under way" {
+  with_session(() => {
+    _ = send("booth", "START crisps ann 417\nPRESS 500 crunchy\nSTART crisps bo 417")
+    expect send("booth", "STOP 900") == "ERR empty_tasting"
+    expect not has_tasted("booth", "ann", "417") and not has_tasted("booth", "bo", "417")
+  })
+}
+
 test "a tasting that's cut short isn't saved" {
   with_session(() => {
     _ = send("booth", "START crisps ann 417\nPRESS 500 crunchy")
