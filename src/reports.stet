@@ -1,5 +1,6 @@
 // The results of a closed session, as the leader reads them.
 import ./differences { leads }
+import ./gathering
 import ./profiles { Profile }
 import ./protocol { Report }
 import ./rejection { Rejection }
@@ -33,18 +34,14 @@ pub fn write(state: State, session: Name, report: Report) -> Text {
 }
 
 fn profile_of(state: State, session: Name, recipe: Name) -> Profile {
-  plan = state.session(session)
-  samples = plan.unblind().filter(sample => sample.recipe == recipe)
-  if samples.is_empty() { fail Rejection.no_such_recipe }
-
-  var tally = Tally()
-  for taster in state.tasters_of(session) {
-    repeats =
-      samples.filter_map(sample => state.tasting(Serving { session, taster, code: sample.code }))
-    if not repeats.is_empty() { tally.add_taster(repeats) }
+  claim if succeeds {
+    result.tally == gathering.tally(state, session, state.session(session).codes_of(recipe))
   }
 
-  Profile(tally, plan.sensations.size)
+  plan = state.session(session)
+  codes = plan.codes_of(recipe)
+  if codes.is_empty() { fail Rejection.no_such_recipe }
+  Profile(gathering.tally(state, session, codes), plan.sensations.size)
 }
 
 // The first line says how many tasters each recipe had, and how many votes a sensation needed.

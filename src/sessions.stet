@@ -11,11 +11,14 @@ pub type Session {
   samples: List<Sample>,
   pub readonly is_closed: Bool = false,
 } where 2 <= sensations.size <= max_sensations
+  // No code comes twice, or its tastings would count twice. Nor does the order show any recipe.
+  claim every i in 1..@samples.size { @samples[i - 1].code[..] < @samples[i].code[..] }
 
 pub Session is store.Row
 
 pub fn Session.new(sensations: [Name], samples: [Sample]) -> Session {
-  claim if succeeds { not result.is_closed }
+  claim if succeeds { not result.is_closed and result.sensations == sensations }
+  claim if succeeds { is_permutation(result.samples, samples) }
 
   if sensations.size < 2 or samples.is_empty() { fail Rejection.too_few }
   if sensations.size > max_sensations or samples.size > max_samples { fail Rejection.too_many }
@@ -54,4 +57,14 @@ pub fn Session.unblind(self) -> [Sample] {
 
   if not @is_closed { fail Rejection.session_open }
   @samples
+}
+
+pub fn Session.codes_of(self, recipe: Name) -> List<Code> {
+  claim succeeds == @is_closed
+  claim if succeeds { result.all_distinct(code => code) }
+  claim if succeeds {
+    every code: Code { result.has(code) == @samples.has(Sample { code, recipe }) }
+  }
+
+  @unblind().filter(sample => sample.recipe == recipe).map(sample => sample.code)
 }

@@ -23,6 +23,8 @@ pub type State {
 
 pub State is store.Tables
 
+pub fn State.new() -> State { State {} }
+
 pub const database = saved_state.Database<State>.new()
 
 pub State is saved_state.Stored {
@@ -178,6 +180,11 @@ fn State.enroll(edit self, session: Name, tasters: [Name]) {
 }
 
 pub fn State.tasters_of(self, session: Name) -> List<Name> {
+  claim result.all_distinct(taster => taster)
+  claim every taster: Name {
+    result.has(taster) == (@tasters.row((session, taster)) is not none)
+  }
+
   @tasters.all().under(session).keys().map(key => key.1)
 }
 
