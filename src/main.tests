@@ -341,6 +341,23 @@ test "the leader reads where two recipes part ways" {
   })
 }
 
+test "the threshold follows the session's own number of sensations, pressed or not" {
+  (buttons, report) = each(
+    (2, "OK 0 tasters=3 threshold=4"),
+    (3, "OK 1 tasters=3 threshold=3\n0 100 s2"),
+    (20, "OK 1 tasters=3 threshold=2\n0 100 s19"),
+  )
+  with_session(() => {
+    sensations = List.filled_by(buttons, i => "s{i}").join(",")
+    expect send("leader", "OPEN gum {sensations} 417=classic\nENROLL gum ann,bo,cy") == "OK\nOK"
+    for taster in panel[..3] {
+      _ = send("booth", "START gum {taster} 417\nPRESS 0 s{buttons - 1}\nSTOP 9")
+    }
+
+    expect send("leader", "CLOSE gum\nSEQUENCE gum classic") == "OK\n{report}"
+  })
+}
+
 test "keen tasters can't carry a sensation by tasting a recipe under both of its codes" {
   with_session(() => {
     for taster in panel[..3] {

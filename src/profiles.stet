@@ -6,7 +6,11 @@ import ./tallies { one_vote, Tally }
 import ./terms { max_sensations, moment_count, MomentIndex, SensationCount, SensationIndex }
 
 // `threshold` is the number of votes that a sensation needs.
-pub type Profile { pub readonly tally: Tally, buttons: SensationCount, pub readonly threshold: Int }
+pub type Profile {
+  pub readonly tally: Tally,
+  pub readonly buttons: SensationCount,
+  pub readonly threshold: Int,
+}
   claim 1 <= @threshold <= @tally.tasters + 1
   claim @threshold > @tally.tasters or is_unlikely(@tally.tasters, @buttons, @threshold)
   claim every fewer in 0..@threshold { not is_unlikely(@tally.tasters, @buttons, fewer) }
@@ -35,6 +39,9 @@ pub fn Profile.sensations_at(self, moment: MomentIndex) -> List<SensationIndex> 
   claim every sensation in 0..max_sensations {
     result.has(sensation) == @clears_chance(moment, sensation)
   }
+
+  claim result.all_distinct(sensation => sensation)
+  claim every i in 1..result.size { @weight(moment, result[i - 1]) >= @weight(moment, result[i]) }
 
   all = List.filled_by(max_sensations, sensation => SensationIndex(sensation))
   all

@@ -22,6 +22,8 @@ pub type BoothRequest = start(Serving) | press(at: Elapsed, sensation: Name) | s
 
 // A listing's first line has the number of lines that follow, and then any remarks.
 pub fn listing(lines: [Text], remarks: Str = "") -> Text {
+  claim result == "OK " + signed_decimal(lines.size) + remarks + lines.flat_map(line => "\n" + line)
+
   var reply = "OK {lines.size}{remarks}"
   for line in lines { reply.add("\n{line}") }
   reply

@@ -5,38 +5,62 @@ import ./profiles { Profile }
 import ./protocol { Report }
 import ./rejection { Rejection }
 import ./spans { Span }
-import ./state { Serving, State }
-import ./tallies { one_vote, Tally }
+import ./state { State }
+import ./tallies { one_vote }
 import ./terms { moment_count, MomentIndex, Name, SensationIndex }
 
 // Returns the reply.
 pub fn write(state: State, session: Name, report: Report) -> Text {
+  // Each report is made from the recipes that were asked for, with the session's own sensations.
+  claim if succeeds {
+    names = state.session(session).sensations
+    match report {
+      :sequence(recipe) => {
+        profile = profile_of(state, session, recipe)
+        result == listing(sequence_lines(profile, names), [profile])
+      }
+      :shares(recipe) => {
+        profile = profile_of(state, session, recipe)
+        result == listing(shares_lines(profile, names), [profile])
+      }
+      :compare(first_recipe, second_recipe) => {
+        first = profile_of(state, session, first_recipe)
+        second = profile_of(state, session, second_recipe)
+        lines = comparison_lines(first_recipe, first, second_recipe, second, names)
+        result == listing(lines, [first, second])
+      }
+    }
+  }
+
   names = state.session(session).sensations
   match report {
     :sequence(recipe) => {
       profile = profile_of(state, session, recipe)
-      listing(profile.sequence().map(span => span_line(span, names)), [profile])
+      listing(sequence_lines(profile, names), [profile])
     }
     :shares(recipe) => {
       profile = profile_of(state, session, recipe)
-      lines = List.filled_by(moment_count, moment => shares_line(profile, moment, names))
-      listing(lines, [profile])
+      listing(shares_lines(profile, names), [profile])
     }
     :compare(first_recipe, second_recipe) => {
       first = profile_of(state, session, first_recipe)
       second = profile_of(state, session, second_recipe)
-      var found = leads(first, second).map(span => (span, first_recipe))
-      found.append(leads(second, first).map(span => (span, second_recipe)))
-      found.sort_by(((span, _)) => (span.start, span.sensation))
-      listing(found.map(((span, recipe)) => "{span_line(span, names)} {recipe}"), [first, second])
+      listing(comparison_lines(first_recipe, first, second_recipe, second, names), [first, second])
     }
   }
 }
 
 fn profile_of(state: State, session: Name, recipe: Name) -> Profile {
+  claim succeeds
+    == (state.sessions.row(session) is some(plan)
+      and plan.is_closed
+      and not plan.codes_of(recipe).is_empty())
   claim if succeeds {
     result.tally == gathering.tally(state, session, state.session(session).codes_of(recipe))
   }
+
+  // Chance is one in however many sensations the session offered, whether or not they were pressed.
+  claim if succeeds { result.buttons == state.session(session).sensations.size }
 
   plan = state.session(session)
   codes = plan.codes_of(recipe)
@@ -51,21 +75,112 @@ fn listing(lines: [Text], profiles: [Profile]) -> Text {
   protocol.listing(lines, " tasters={tasters} threshold={thresholds}")
 }
 
+// ## Sequences
+
+// Whether the line gives the span's ends and the name of its sensation, and then `ending`.
+spec fn describes(line: [u8], span: Span, names: [Name], ending: [u8]) -> Bool {
+  span.sensation < names.size
+    and line
+      == signed_decimal(span.start)
+        + " "
+        + signed_decimal(span.end)
+        + " "
+        + names[span.sensation]
+        + ending
+}
+
+fn sequence_lines(profile: Profile, names: [Name]) -> List<Text> {
+  claim result.size == profile.sequence().size
+  claim every i, span in profile.sequence() { describes(result[i], span, names, "") }
+
+  profile.sequence().map(span => span_line(span, names))
+}
+
 fn span_line(span: Span, names: [Name]) -> Text {
   "{span.start} {span.end} {names[span.sensation]}"
 }
 
+// ## Comparisons
+
+fn comparison_lines(
+  first_recipe: Name,
+  first: Profile,
+  second_recipe: Name,
+  second: Profile,
+  names: [Name],
+) -> List<Text> {
+  claim result.size == leads(first, second).size + leads(second, first).size
+  claim every line in result {
+    (any span in leads(first, second) { describes(line, span, names, " " + first_recipe) })
+      or (any span in leads(second, first) { describes(line, span, names, " " + second_recipe) })
+  }
+
+  claim every span in leads(first, second) {
+    any line in result { describes(line, span, names, " " + first_recipe) }
+  }
+
+  claim every span in leads(second, first) {
+    any line in result { describes(line, span, names, " " + second_recipe) }
+  }
+
+  var found = leads(first, second).map(span => (span, first_recipe))
+  found.append(leads(second, first).map(span => (span, second_recipe)))
+  found.sort_by(((span, _)) => (span.start, span.sensation))
+  found.map(((span, recipe)) => "{span_line(span, names)} {recipe}")
+}
+
+// ## Shares
+
+spec fn share_text(
+  profile: Profile,
+  moment: MomentIndex,
+  sensation: SensationIndex,
+  names: [Name],
+) -> [u8] {
+  tenths = tenths_of_percent(profile, moment, sensation)
+  " "
+    + (names.get(sensation) else "")
+    + "="
+    + signed_decimal(tenths / 10)
+    + "."
+    + signed_decimal(tenths % 10)
+}
+
+// The moment, and then each sensation that clears chance.
+spec fn shares_text(profile: Profile, moment: MomentIndex, names: [Name]) -> [u8] {
+  signed_decimal(moment) + profile.sensations_at(moment)
+    .flat_map(sensation => share_text(profile, moment, sensation, names))
+}
+
+fn shares_lines(profile: Profile, names: [Name]) -> List<Text> {
+  claim result.size == moment_count
+  claim every moment in 0..moment_count { result[moment] == shares_text(profile, moment, names) }
+
+  List.filled_by(moment_count, moment => shares_line(profile, moment, names))
+}
+
 fn shares_line(profile: Profile, moment: MomentIndex, names: [Name]) -> Text {
+  claim result == shares_text(profile, moment, names)
+
   var line = "{moment}"
-  for sensation in profile.sensations_at(moment) {
-    line.add(" {names[sensation]}={percent(profile, moment, sensation)}")
+  cleared = profile.sensations_at(moment)
+  for done, sensation in cleared {
+    invariant line
+      == signed_decimal(moment)
+        + cleared[..done].flat_map(each => share_text(profile, moment, each, names))
+
+    tenths = tenths_of_percent(profile, moment, sensation)
+    line.add(" {names[sensation]}={tenths / 10}.{tenths % 10}")
   }
 
   line
 }
 
-fn percent(profile: Profile, moment: MomentIndex, sensation: SensationIndex) -> Text {
+fn tenths_of_percent(profile: Profile, moment: MomentIndex, sensation: SensationIndex) -> Int {
+  // It's within half a tenth of the exact share.
+  spec total = profile.tally.tasters * one_vote
+  claim -total <= 2 * (result * total - 1_000 * profile.weight(moment, sensation)) <= total
+
   all_votes = profile.tally.tasters * one_vote
-  tenths = (1_000 * profile.weight(moment, sensation) + all_votes / 2) / all_votes
-  "{tenths / 10}.{tenths % 10}"
+  (1_000 * profile.weight(moment, sensation) + all_votes / 2) / all_votes
 }
