@@ -1,5 +1,6 @@
 import ./fixtures { tasting }
 import ./sessions { Sample, Session }
+import ./state { Serving, State }
 import ./terms { SensationIndex }
 
 test "a tally has each taster once, and nothing from another recipe or session" {
@@ -29,7 +30,7 @@ test "a tally has each taster once, and nothing from another recipe or session" 
   }
 
   state.apply(:close("crisps"))
-  found = tally(state, "crisps", state.session("crisps").codes_of("classic"))
+  found = tally(state.panel("crisps"), state.session("crisps").codes_of("classic"))
   expect found.tasters == 2
   expect found.moments[0].weights[..3] == [one_vote * 2 / 3, one_vote * 4 / 3, 0]
 }

@@ -1,28 +1,40 @@
 // Carries out the panel leader's requests.
 import cores
-import ./protocol { LeaderRequest, listing }
+import ./protocol { LeaderRequest, listing, Query }
 import ./rejection { Rejection }
 import ./reports
 import ./saving
 import ./sessions { Session }
-import ./state { Change, database, State }
-import ./terms { Name }
+import ./state { Change, database, Panel, State }
 
 // Returns the reply, once any change is on disk.
 pub fn respond(request: LeaderRequest) -> Text {
   match request {
     :open(name, sensations, samples) => confirm(:open(name, Session(sensations, samples)))
     :enroll(name, tasters) => confirm(:enroll(name, tasters))
-    :progress(name) => listing(progress_lines(database.state(), name))
     :discard(serving) => confirm(:discard(serving))
     :close(name) => confirm(:close(name))
-    :sessions => listing(session_lines(database.state()))
-    :recipes(name) => listing(recipe_lines(database.state().session(name)))
-    :report(name, report) => {
-      // A large report takes a while, and booths in other sessions mustn't wait for it.
-      state = database.state()
-      cores.compute(() => reports.write(state, name, report)) else fail Rejection.busy
+    :query(query) => look_up(query)
+  }
+}
+
+fn look_up(query: Query) -> Text {
+  state = database.state()
+  if query is not :report(_, _) { return answer(state, query) }
+
+  // A large report takes a while, and booths in other sessions mustn't wait for it.
+  cores.compute(() => answer(state, query)) else fail Rejection.busy
+}
+
+pub fn answer(state: State, query: Query) -> Text {
+  match query {
+    :progress(name) => {
+      if not state.sessions.has(name) { fail Rejection.no_such_session }
+      listing(progress_lines(state.panel(name)))
     }
+    :sessions => listing(session_lines(state))
+    :recipes(name) => listing(recipe_lines(state.session(name)))
+    :report(name, report) => reports.write(state, name, report)
   }
 }
 
@@ -32,19 +44,13 @@ fn confirm(change: Change) -> Text {
 }
 
 fn session_lines(state: State) -> List<Text> {
-  var lines = List<Text>()
-  for row in state.sessions.all() {
-    lines.push("{row.key()} {if row.value().is_closed { "closed" } else { "open" }}")
-  }
-
-  lines
+  state.session_names().map(name => "{name} {if state.is_open(name) { "open" } else { "closed" }}")
 }
 
-fn progress_lines(state: State, session: Name) -> List<Text> {
-  if not state.sessions.has(session) { fail Rejection.no_such_session }
-  state.tasters_of(session).map(taster => {
+fn progress_lines(panel: Panel) -> List<Text> {
+  panel.tasters().map(taster => {
     var line = "{taster}"
-    for code in state.codes_tasted(session, taster) { line.add(" {code}") }
+    for code in panel.codes_tasted(taster) { line.add(" {code}") }
     line
   })
 }

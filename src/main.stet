@@ -10,6 +10,9 @@ import tasks
 import server/listener
 import server/saved_state
 import ./access
+import ./blinding
+import ./booth
+import ./leader
 import ./saving
 import ./state { database }
 import ./talk
@@ -19,6 +22,9 @@ claim never uses saved_state.Database.change except [saving.save]
 
 // Only a request can save anything, and `talk.respond` says which requests can save what.
 claim never uses saving.save except [talk.respond]
+
+// These two only pass the state on, to the functions that blinding.stet is about.
+claim never uses saved_state.Database.state except [leader.look_up, booth.Booth.respond]
 
 data Options is cli.Cli {
   listen: net.Address,  // where the booths and the panel leader connect

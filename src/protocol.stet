@@ -9,9 +9,13 @@ pub type Request = leader(LeaderRequest) | booth(BoothRequest)
 pub type LeaderRequest =
   | open(session: Name, sensations: List<Name>, samples: List<Sample>)
   | enroll(session: Name, tasters: List<Name>)
-  | progress(session: Name)
   | discard(Serving)
   | close(session: Name)
+  | query(Query)
+
+// A request that changes nothing.
+pub type Query =
+  | progress(session: Name)
   | sessions
   | recipes(session: Name)
   | report(session: Name, report: Report)
@@ -52,15 +56,16 @@ fn parse_for_leader(words: [Str]) -> LeaderRequest {
     ["OPEN", session, sensations, samples] =>
       :open(parse_name(session), parse_names(sensations), parse_samples(samples))
     ["ENROLL", session, tasters] => :enroll(parse_name(session), parse_names(tasters))
-    ["PROGRESS", session] => :progress(parse_name(session))
+    ["PROGRESS", session] => :query(:progress(parse_name(session)))
     ["DISCARD", session, taster, code] => :discard(parse_serving(session, taster, code))
     ["CLOSE", session] => :close(parse_name(session))
-    ["SESSIONS"] => :sessions
-    ["RECIPES", session] => :recipes(parse_name(session))
-    ["SEQUENCE", session, recipe] => :report(parse_name(session), :sequence(parse_name(recipe)))
-    ["SHARES", session, recipe] => :report(parse_name(session), :shares(parse_name(recipe)))
+    ["SESSIONS"] => :query(:sessions)
+    ["RECIPES", session] => :query(:recipes(parse_name(session)))
+    ["SEQUENCE", session, recipe] =>
+      :query(:report(parse_name(session), :sequence(parse_name(recipe))))
+    ["SHARES", session, recipe] => :query(:report(parse_name(session), :shares(parse_name(recipe))))
     ["COMPARE", session, first, second] =>
-      :report(parse_name(session), :compare(parse_name(first), parse_name(second)))
+      :query(:report(parse_name(session), :compare(parse_name(first), parse_name(second))))
     else => fail Rejection.bad_argument
   }
 }

@@ -43,6 +43,13 @@ pub fn Session.has_plan_of(self, other: Session) -> Bool {
   @sensations == other.sensations and @samples == other.samples
 }
 
+// Whether the two differ in nothing but the recipes behind their codes.
+pub spec fn Session.looks_like(self, other: Session) -> Bool {
+  @sensations == other.sensations and @is_closed == other.is_closed and every code: Code {
+    @samples.any(sample => sample.code == code) == other.samples.any(sample => sample.code == code)
+  }
+}
+
 pub fn Session.close(edit self) {
   claim self == Session { ..old self, is_closed: true }
 

@@ -84,6 +84,23 @@ pub State is saved_state.Stored {
   }
 }
 
+// Whether the two differ in nothing but the recipes behind the codes of open sessions.
+pub spec fn State.looks_like(self, other: State) -> Bool {
+  identical(@tasters, other.tasters)
+    and identical(@tastings, other.tastings)
+    and @sessions.count_in(:all) == other.sessions.count_in(:all)
+    and every name: Name {
+      match (@sessions.row(name), other.sessions.row(name)) {
+        (some(ours), some(theirs)) => if ours.is_closed {
+          identical(ours, theirs)
+        } else {
+          ours.looks_like(theirs)
+        }
+        (ours, theirs) => ours is none and theirs is none
+      }
+    }
+}
+
 // ## Changes
 
 pub type Change =
@@ -139,8 +156,15 @@ pub fn State.session(self, name: Name) -> Session {
   @sessions.get(name) else fail Rejection.no_such_session
 }
 
-fn State.is_open(self, name: Name) -> Bool {
+pub fn State.is_open(self, name: Name) -> Bool {
   @sessions.get(name) is some(session) and not session.is_closed
+}
+
+pub fn State.session_names(self) -> List<Name> {
+  claim every name: Name { result.has(name) == (@sessions.row(name) is not none) }
+  claim every i in 1..result.size { result[i - 1] < result[i] }
+
+  @sessions.keys_in(:all)
 }
 
 fn State.open_session(edit self, name: Name, session: Session) {
@@ -163,29 +187,24 @@ fn State.close_session(edit self, name: Name) {
 // vote. Enrolling someone again does nothing.
 fn State.enroll(edit self, session: Name, tasters: [Name]) {
   if @session(session).is_closed { fail Rejection.session_closed }
-  for taster in tasters {
-    invariant every key: (Name, Name) {
-      key.0 == session or @tasters.row(key) == (old @tasters).row(key)
-    }
-
-    invariant every key: (Name, Name) {
-      (old @tasters).row(key) is none or @tasters.row(key) is not none
-    }
-
-    @tasters.put((session, taster), Enrolled {})
-  }
+  add_tasters(edit @tasters, session, tasters)
 
   // A change that fails is rolled back.
   if @tasters.count_under(session) > max_tasters { fail Rejection.too_many }
 }
 
-pub fn State.tasters_of(self, session: Name) -> List<Name> {
-  claim result.all_distinct(taster => taster)
-  claim every taster: Name {
-    result.has(taster) == (@tasters.row((session, taster)) is not none)
-  }
+fn add_tasters(edit enrolled: store.Table<(Name, Name), Enrolled>, session: Name, tasters: [Name]) {
+  for taster in tasters {
+    invariant every key: (Name, Name) {
+      key.0 == session or enrolled.row(key) == (old enrolled).row(key)
+    }
 
-  @tasters.all().under(session).keys().map(key => key.1)
+    invariant every key: (Name, Name) {
+      (old enrolled).row(key) is none or enrolled.row(key) is not none
+    }
+
+    enrolled.put((session, taster), Enrolled {})
+  }
 }
 
 // ## Tastings
@@ -200,12 +219,6 @@ pub spec fn State.awaits(self, serving: Serving) -> Bool {
     and session.has_code(serving.code)
     and @tasters.row((serving.session, serving.taster)) is not none
     and @saved(serving) is none
-}
-
-pub fn State.tasting(self, serving: Serving) -> Tasting? { @tastings.get(serving.key()) }
-
-pub fn State.codes_tasted(self, session: Name, taster: Name) -> List<Code> {
-  @tastings.all().under((session, taster)).keys().map(key => key.2)
 }
 
 pub fn State.check_can_taste(self, serving: Serving) {
@@ -227,4 +240,49 @@ fn State.discard_tasting(edit self, serving: Serving) {
   if @session(serving.session).is_closed { fail Rejection.session_closed }
   if not @tastings.has(serving.key()) { fail Rejection.no_such_tasting }
   @tastings.remove(serving.key())
+}
+
+// ## Panels
+
+// A session's tasters and their tastings. It has no way to the recipes, so nothing that's worked
+// out from it can give one away.
+pub type Panel {
+  session: Name,
+  enrolled: read store.Table<(Name, Name), Enrolled>,
+  tastings: read store.Table<(Name, Name, Code), Tasting>,
+}
+
+pub fn State.panel(self, session: Name) -> Panel {
+  claim every taster: Name {
+    result.has(taster) == (@tasters.row((session, taster)) is not none)
+  }
+
+  claim every taster: Name {
+    every code: Code {
+      result.saved(taster, code) == @saved(Serving { session, taster, code })
+    }
+  }
+
+  Panel { session, enrolled: @tasters, tastings: @tastings }
+}
+
+pub spec fn Panel.has(self, taster: Name) -> Bool { @enrolled.row((@session, taster)) is not none }
+
+pub spec fn Panel.saved(self, taster: Name, code: Code) -> Tasting? {
+  @tastings.row((@session, taster, code))
+}
+
+pub fn Panel.tasters(self) -> List<Name> {
+  claim result.all_distinct(taster => taster)
+  claim every taster: Name { result.has(taster) == @has(taster) }
+
+  @enrolled.all().under(@session).keys().map(key => key.1)
+}
+
+pub fn Panel.tasting(self, taster: Name, code: Code) -> Tasting? {
+  @tastings.get((@session, taster, code))
+}
+
+pub fn Panel.codes_tasted(self, taster: Name) -> List<Code> {
+  @tastings.all().under((@session, taster)).keys().map(key => key.2)
 }
