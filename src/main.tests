@@ -395,6 +395,121 @@ test "a tasting that races the close is counted just if it's confirmed" {
   })
 }
 
+// ## A model that doesn't know the recipes
+
+type Taster = ann | bo
+
+table Cup | code: Str {
+  first   | "305"
+  second  | "417"
+  third   | "862"
+}
+
+type Recipe = classic | light | deluxe
+
+type Action =
+  | enroll(Taster)
+  | taste(Taster, Cup)
+  | discard(Taster, Cup)
+  | guess(Recipe, Recipe)
+  | reopen(Recipe)
+  | lose_power
+
+type Actions = List<Action> where it.size <= 12
+
+data Model { enrolled: Set<Taster> = Set(), tasted: Set<(Taster, Cup)> = Set() }
+
+fn Model.progress(self) -> Text {
+  var reply = "OK {@enrolled.size}"
+  for taster in Taster.all.filter(taster => @enrolled.has(taster)) {
+    reply.add("\n{taster.name}")
+    for cup in Cup.all.filter(cup => @tasted.has((taster, cup))) { reply.add(" {cup.code}") }
+  }
+
+  reply
+}
+
+// Takes the action on the server and in the model, and expects the model's reply.
+fn Model.act(edit self, action: Action) {
+  match action {
+    :enroll(taster) => {
+      expect send("leader", "ENROLL crisps {taster.name}") == "OK"
+      @enrolled.add(taster)
+    }
+    :taste(taster, cup) => {
+      reply = send("booth", "START crisps {taster.name} {cup.code}\nPRESS 0 sweet\nSTOP 9")
+      if not @enrolled.has(taster) {
+        expect reply == "ERR no_such_taster\nERR not_started\nERR not_started"
+      } else if @tasted.add((taster, cup)) {
+        expect reply == "OK crunchy,sweet\nOK\nOK"
+      } else {
+        expect reply == "ERR already_tasted\nERR not_started\nERR not_started"
+      }
+    }
+    :discard(taster, cup) => {
+      expected = if @tasted.has((taster, cup)) { "OK" } else { "ERR no_such_tasting" }
+      expect send("leader", "DISCARD crisps {taster.name} {cup.code}") == expected
+      @tasted.retain(serving => serving != (taster, cup))
+    }
+    :guess(one, other) => for request in [
+      "RECIPES crisps",
+      "SEQUENCE crisps {one.name}",
+      "SHARES crisps {one.name}",
+      "COMPARE crisps {one.name} {other.name}",
+    ] {
+      expect send("leader", request) == "ERR session_open"
+      expect send("booth", request) == "ERR denied"
+    }
+    :reopen(recipe) => {
+      samples = Cup.all.map(cup => "{cup.code}={recipe.name}").join(",")
+      expect send("leader", "OPEN crisps crunchy,sweet {samples}") == "ERR session_exists"
+    }
+    :lose_power => {
+      power_loss()
+      start([])
+      for connection in ["leader", "booth"] { close(connection) }
+      sign_in_leader("leader")
+      sign_in_booth("booth")
+    }
+  }
+}
+
+fn check_against_model(recipes: [Recipe; 3], actions: [Action]) {
+  with_server(() => {
+    sign_in_leader("leader")
+    sign_in_booth("booth")
+
+    // The leader lists the samples by recipe, so their order would show which ones share one.
+    cups = Cup.all.sorted_by(cup => Int(recipes[Int(cup)]))
+    samples = cups.map(cup => "{cup.code}={recipes[Int(cup)].name}").join(",")
+    expect send("leader", "OPEN crisps crunchy,sweet {samples}") == "OK"
+
+    var model = Model {}
+    for action in actions {
+      model.act(action)
+      expect send("leader", "SESSIONS\nPROGRESS crisps") == "OK 1\ncrisps open\n{model.progress()}"
+    }
+
+    revealed = Cup.all.map(cup => "{cup.code} {recipes[Int(cup)].name}").join("\n")
+    expect send("leader", "CLOSE crisps\nRECIPES crisps") == "OK\nOK 3\n{revealed}"
+  })
+}
+
+test "an open session agrees with a model that doesn't know the recipes" (
+  recipes: [Recipe; 3],
+  actions: Actions,
+) {
+  check_against_model(recipes, actions)
+}
+
+test "a whole session gets the same replies, whichever codes share a recipe" {
+  var actions: List<Action> = [:taste(:ann, :first), :enroll(:ann), :enroll(:bo)]
+  for cup in Cup.all { actions.append([:taste(:ann, cup), :taste(:ann, cup)]) }
+  actions.append([:lose_power, :taste(:bo, :third), :discard(:bo, :first), :discard(:ann, :second)])
+  for recipe in Recipe.all { actions.append([:guess(recipe, :light), :reopen(recipe)]) }
+  check_against_model([each(Recipe.all), each(Recipe.all), each(Recipe.all)], actions)
+}
+
 // ## Connections
 
 test "a line that isn't a command closes the connection, and the lines after it aren't run" {
