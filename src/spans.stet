@@ -91,7 +91,20 @@ fn join(marks: [List<Bool>]) -> List<Span> {
         span.start < start or (span.start == start and span.sensation < sensation)
       }
 
+      // This moment's marks are covered too, as far as this sensation.
+      invariant every moment in 0..=start {
+        every each in 0..max_sensations {
+          if marks[moment][each] and (moment < start or each < sensation) {
+            is_covered(spans, moment, each)
+          }
+        }
+      }
+
       if not marks[start][sensation] or (start > 0 and marks[start - 1][sensation]) { continue }
+
+      // An earlier span that reached this far would have a mark at the moment before.
+      prove every span in spans { span.sensation != sensation or span.end < start }
+
       var end = start + 1
       while end < moment_count and marks[end][sensation] { end += 1 }
       spans.push(Span { start, end, sensation })
