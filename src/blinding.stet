@@ -79,9 +79,6 @@ proof fn same_names(ours: [Name], theirs: [Name]) {
 
   claim ours == theirs
 
-  prove every name in ours { theirs.has(name) }
-  prove every name in theirs { ours.has(name) }
-
   same_members_sorted(ours, theirs, (a, b) => a < b)
 }
 

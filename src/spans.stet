@@ -87,6 +87,8 @@ fn join(marks: [List<Bool>]) -> List<Span> {
 
     for sensation in 0..max_sensations {
       invariant are_whole_and_in_order(spans)
+
+      // So far, each span comes before any that this sensation could start.
       invariant every span in spans {
         span.start < start or (span.start == start and span.sensation < sensation)
       }
