@@ -15,6 +15,12 @@ pub fn Booth.new() -> Booth { Booth {} }
 
 // Returns the reply, once any change is on disk.
 pub fn Booth.respond(edit self, request: BoothRequest) -> Text {
+  claim if succeeds and request is :start(serving) {
+    @underway is some(underway)
+      and underway.serving == serving
+      and underway.recording.presses.is_empty()
+  }
+
   // A press is added to the others, as the sensation that it names.
   claim if succeeds and request is :press(at, name) {
     old @underway is some(was)

@@ -37,7 +37,11 @@ pub fn Session.new(sensations: [Name], samples: [Sample]) -> Session {
   Session { sensations: copy sensations, samples: samples.sorted_by(sample => sample.code[..]) }
 }
 
-pub fn Session.has_code(self, code: Code) -> Bool { @samples.any(sample => sample.code == code) }
+pub fn Session.has_code(self, code: Code) -> Bool {
+  claim result == any sample in @samples { sample.code == code }
+
+  @samples.any(sample => sample.code == code)
+}
 
 pub fn Session.has_plan_of(self, other: Session) -> Bool {
   @sensations == other.sensations and @samples == other.samples

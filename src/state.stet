@@ -153,10 +153,14 @@ pub fn State.apply(edit self, change: Change) {
 // ## Sessions
 
 pub fn State.session(self, name: Name) -> Session {
+  claim if @sessions.row(name) is some(saved) { succeeds and result == saved } else { fails }
+
   @sessions.get(name) else fail Rejection.no_such_session
 }
 
 pub fn State.is_open(self, name: Name) -> Bool {
+  claim result == (@sessions.row(name)?.is_closed == false)
+
   @sessions.get(name) is some(session) and not session.is_closed
 }
 
