@@ -65,8 +65,7 @@ pub State is saved_state.Stored {
       before.tastings,
       (key, _, now) => now is none
         or (after.tasters.has((key.0, key.1))
-          and after.sessions.get(key.0) is some(session)
-          and session.has_code(key.2)),
+          and after.sessions.read(key.0, session => session.has_code(key.2)) == true),
     )
     kept_can_be_counted =
       tx.keeps_rule("a tasting has an enrolled taster and a known code", can_be_counted)
