@@ -11,15 +11,15 @@
 1. A taster has at most one dominant sensation at any moment, and it's the one that they pressed last.
 2. Tasting a recipe again gives nobody extra weight.
 3. A sensation is reported only when it clears the chance threshold.
-4. Nobody learns a recipe's name from the server until the session closes.
-5. A tasting that the server has confirmed is never lost or counted twice, and one that was cut short is never counted.
+4. Until a session closes, nobody learns its recipes' names from the server, or which of its codes share a recipe.
+5. A tasting that the server has confirmed is never lost or counted twice, and one that was cut short is never counted. Only `DISCARD` removes a tasting, and just the one that it names.
 6. Once a session has closed, its results never change.
 7. A booth can't do what only the panel leader may, and a stranger can't do anything.
 
 ## Other rules
 - Of two presses in the same millisecond, the second counts.
 - Sensations that tie, or spans that start together, are listed in the order that `OPEN` gave the sensations.
-- A session's sensations and codes can't be changed after `OPEN`, and a session is never deleted.
+- A session's sensations, codes and recipes can't be changed after `OPEN`. A session is never deleted, and nor is an enrolled taster.
 - `CLOSE` doesn't wait for tastings that are under way. Their `STOP` is refused.
 - Repeating `CLOSE`, or enrolling someone again, does no harm and gets `OK`.
 - Every leader can run every session, and every booth can send any enrolled taster's tasting.
