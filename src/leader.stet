@@ -27,6 +27,10 @@ fn look_up(query: Query) -> Text {
 }
 
 pub fn answer(state: State, query: Query) -> Text {
+  claim if succeeds and query is :report(name, report) {
+    result == reports.write(state, name, report)
+  }
+
   match query {
     :progress(name) => {
       if not state.sessions.has(name) { fail Rejection.no_such_session }

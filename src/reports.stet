@@ -70,6 +70,18 @@ fn profile_of(state: State, session: Name, recipe: Name) -> Profile {
 
 // The first line says how many tasters each recipe had, and how many votes a sensation needed.
 fn listing(lines: [Text], profiles: [Profile]) -> Text {
+  // Every line is sent, under the numbers of the profiles that it came from.
+  claim if profiles is [only] {
+    result == protocol.listing(lines, " tasters={only.tally.tasters} threshold={only.threshold}")
+  }
+
+  claim if profiles is [first, second] {
+    result == protocol.listing(
+      lines,
+      " tasters={first.tally.tasters},{second.tally.tasters} threshold={first.threshold},{second.threshold}",
+    )
+  }
+
   tasters = profiles.map(profile => "{profile.tally.tasters}").join(",")
   thresholds = profiles.map(profile => "{profile.threshold}").join(",")
   protocol.listing(lines, " tasters={tasters} threshold={thresholds}")
