@@ -9,6 +9,9 @@ import ./state { Change, database, Panel, State }
 
 // Returns the reply, once any change is on disk.
 pub fn respond(request: LeaderRequest) -> Text {
+  // A change is only confirmed once it's on disk.
+  claim if succeeds and request is not :query(_) { saving.save returned _ }
+
   match request {
     :open(name, sensations, samples) => confirm(:open(name, Session(sensations, samples)))
     :enroll(name, tasters) => confirm(:enroll(name, tasters))

@@ -254,6 +254,22 @@ test "whatever fails, a confirmed tasting is kept" {
   })
 }
 
+test "whatever fails while two booths send the same serving, neither is wrongly told it's saved" {
+  with_session(() => {
+    sign_in_booth("other")
+    for booth in ["booth", "other"] { _ = send(booth, "START crisps ann 417\nPRESS 0 sweet") }
+    replies = simulate(() => tasks.map(["booth", "other"], booth => send(booth, "STOP 9")))
+    expect replies != ["OK", "OK"]
+
+    power_loss()
+    start([])
+    sign_in_booth("later")
+    if replies.has("OK") or replies.has("ERR already_tasted") {
+      expect has_tasted("later", "ann", "417")
+    }
+  })
+}
+
 // ## Running a session
 
 test "the leader sees who has tasted which codes, in this session alone" {
@@ -290,6 +306,36 @@ test "a discard leaves the same taster's, code's and session's other tastings" {
     expect send("leader", "DISCARD crisps ann 417") == "OK"
     expect send("leader", "PROGRESS crisps") == "OK 6\nann 305\nbo 417\ncy\ndi\ned\nflo"
     expect send("leader", "PROGRESS crisps-2") == "OK 1\nann 417"
+  })
+}
+
+test "whatever fails, the leader's change is kept if it's confirmed, and not if it's refused" {
+  set_time_limit(120s)
+  (request, sessions_after, progress_after) = each(
+    ("OPEN gum a,b 100=mint", "OK 2\ncrisps open\ngum open", "OK 1\nann 417"),
+    ("ENROLL crisps bo", "OK 1\ncrisps open", "OK 2\nann 417\nbo"),
+    ("DISCARD crisps ann 417", "OK 1\ncrisps open", "OK 1\nann"),
+    ("CLOSE crisps", "OK 1\ncrisps closed", "OK 1\nann 417"),
+  )
+  with_server(() => {
+    sign_in_leader("leader")
+    sign_in_booth("booth")
+    expect send("leader", "{open_crisps}\nENROLL crisps ann") == "OK\nOK"
+    expect taste("booth", "ann", "417", ["sweet"]) == "OK"
+    unchanged = send("leader", "SESSIONS\nPROGRESS crisps")
+    changed = "{sessions_after}\n{progress_after}"
+
+    reply = simulate(() => send("leader", request))
+    power_loss()
+    start([])
+    sign_in_leader("later")
+    found = send("later", "SESSIONS\nPROGRESS crisps")
+    match reply[..] {
+      "OK" => expect found == changed
+      "ERR not_saved" => expect found == unchanged
+      "ERR maybe_saved" | "" => expect found == changed or found == unchanged
+      else => panic("unexpected reply: {reply}")
+    }
   })
 }
 
@@ -391,6 +437,28 @@ test "a tasting that races the close is counted just if it's confirmed" {
       expect report == "OK\nOK 0 tasters=1 threshold=2"
     } else {
       expect stop == "ERR session_closed" and report == "OK\nOK 0 tasters=0 threshold=1"
+    }
+  })
+}
+
+test "whatever fails around the close, a report that has been read never changes" {
+  with_session(() => {
+    sign_in_leader("reader")
+    _ = send("booth", "START crisps ann 417\nPRESS 0 sweet")
+    (stop, _, report) = simulate(
+      () => tasks.all(
+        () => send("booth", "STOP 9"),
+        () => send("leader", "CLOSE crisps"),
+        () => send("reader", "CLOSE crisps\nSEQUENCE crisps classic"),
+      )
+    )
+    power_loss()
+    start([])
+    sign_in_leader("later")
+    later = send("later", "SEQUENCE crisps classic")
+    if report.contains("tasters=") {
+      expect report.lines().last() == some(later[..])
+      if stop == "OK" { expect later == "OK 0 tasters=1 threshold=2" }
     }
   })
 }
