@@ -32,6 +32,11 @@ pub fn Booth.respond(edit self, request: BoothRequest) -> Text {
         == was.recording.presses + [Press { at, sensation: SensationIndex(index) }]
   }
 
+  claim if request is :press(at, name) {
+    succeeds
+      == (old @underway is some(was) and was.sensations.has(name) and was.recording.can_add(at))
+  }
+
   // Only a stop saves anything, and it saves just what was streamed.
   claim before saving.save(change) {
     request is :stop(at)
@@ -40,6 +45,10 @@ pub fn Booth.respond(edit self, request: BoothRequest) -> Text {
       and serving == underway.serving
       and tasting.presses == underway.recording.presses
       and tasting.stopped_at == at
+  }
+
+  claim if request is :stop(at) and old @underway is some(was) and was.recording.can_stop(at) {
+    saving.save called
   }
 
   // It's only confirmed once it's on disk.

@@ -20,8 +20,19 @@ fn is_in_order(presses: [Press]) -> Bool { presses.map(press => press.at).is_sor
 
 pub fn Recording.new() -> Recording { Recording {} }
 
+// There's room for another press, and none has come after this time.
+pub spec fn Recording.can_add(self, at: Elapsed) -> Bool {
+  @presses.size < max_presses and every press in @presses { press.at <= at }
+}
+
+// No press has come after this time, and something has been held for a while.
+pub spec fn Recording.can_stop(self, at: Elapsed) -> Bool {
+  (every press in @presses { press.at <= at }) and any press in @presses { press.at < at }
+}
+
 pub fn Recording.add(edit self, press: Press) {
   claim @presses == if succeeds { old @presses + [press] } else { old @presses }
+  claim succeeds == (old self).can_add(press.at)
 
   if @presses.last() is some(last) and press.at < last.at { fail Rejection.out_of_order }
   if @presses.size >= max_presses { fail Rejection.too_many }
@@ -30,6 +41,7 @@ pub fn Recording.add(edit self, press: Press) {
 
 pub fn Recording.stop(self, at: Elapsed) -> Tasting {
   claim if succeeds { result.presses == @presses and result.stopped_at == at }
+  claim succeeds == @can_stop(at)
 
   last = @presses.last() else fail Rejection.empty_tasting
   if at < last.at { fail Rejection.out_of_order }
