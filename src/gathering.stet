@@ -1,8 +1,10 @@
-// Gathers a recipe's saved tastings, taster by taster, into its tally.
+// Gathers a recipe's saved tastings, taster by taster, into its tally, or two recipes' into a
+// contest.
+import ./contests { Contest, Group, max_groups }
 import ./state { Panel }
 import ./tallies { one_vote, Tally }
 import ./tastings { Tasting }
-import ./terms { Code, max_sensations, moment_count, MomentIndex, Name }
+import ./terms { Code, max_sensations, moment_count, MomentIndex, Name, SensationCount }
 
 // How many of these codes the taster has tasted.
 pub spec fn times_tasted(panel: Panel, codes: [Code], taster: Name) -> Int {
@@ -35,9 +37,7 @@ pub spec fn vote(
   times_held(panel, codes, taster, moment, sensation) * one_vote / tasted
 }
 
-pub fn tally(panel: Panel, codes: [Code]) -> Tally {
-  spec tasters = panel.tasters()
-
+pub fn tally(panel: Panel, tasters: [Name], codes: [Code]) -> Tally {
   // **No extra weight.** Each taster counts once, and each of their tastings once within their
   // vote.
   claim result.tasters == tasters.count(taster => times_tasted(panel, codes, taster) > 0)
@@ -49,7 +49,7 @@ pub fn tally(panel: Panel, codes: [Code]) -> Tally {
   }
 
   var found = Tally()
-  for done, taster in panel.tasters() {
+  for done, taster in tasters {
     invariant found.tasters == tasters[..done].count(each => times_tasted(panel, codes, each) > 0)
     invariant every moment in 0..moment_count {
       every sensation in 0..max_sensations {
@@ -75,4 +75,34 @@ fn repeats_of(panel: Panel, codes: [Code], taster: Name) -> List<Tasting> {
   }
 
   codes.filter_map(code => panel.tasting(taster, code))
+}
+
+// `recipe` and `control` are the two recipes' codes.
+pub fn contest(panel: Panel, recipe: [Code], control: [Code], buttons: SensationCount) -> Contest {
+  tasters = tasters_of_both(panel, recipe, control)
+  groups = List.filled_by(min(tasters.size, max_groups), group => {
+    members = dealt_to(group, tasters)
+    Group { recipe: tally(panel, members, recipe), control: tally(panel, members, control) }
+  })
+
+  Contest(groups, buttons)
+}
+
+pub fn tasters_of_both(panel: Panel, recipe: [Code], control: [Code]) -> List<Name> {
+  panel.tasters()
+    .filter(taster => has_tasted(panel, recipe, taster) and has_tasted(panel, control, taster))
+}
+
+fn has_tasted(panel: Panel, codes: [Code], taster: Name) -> Bool {
+  codes.any(code => panel.tasting(taster, code) is not none)
+}
+
+// The tasters are dealt like cards, so the 1st, 13th and 25th go together.
+fn dealt_to(group: Int, tasters: [Name]) -> List<Name> {
+  var members = List<Name>()
+  for seat, taster in tasters {
+    if seat % max_groups == group { members.push(taster) }
+  }
+
+  members
 }

@@ -21,7 +21,7 @@ pub fn Profile.new(take tally: Tally, buttons: SensationCount) -> Profile {
 }
 
 pub fn Profile.weight(self, moment: MomentIndex, sensation: SensationIndex) -> Int {
-  @tally.moments[moment].weights[sensation]
+  @tally.weight(moment, sensation)
 }
 
 pub fn Profile.clears_chance(self, moment: MomentIndex, sensation: SensationIndex) -> Bool {

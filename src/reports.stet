@@ -56,7 +56,8 @@ fn profile_of(state: State, session: Name, recipe: Name) -> Profile {
       and plan.is_closed
       and not plan.codes_of(recipe).is_empty())
   claim if succeeds {
-    result.tally == gathering.tally(state.panel(session), state.session(session).codes_of(recipe))
+    panel = state.panel(session)
+    result.tally == gathering.tally(panel, panel.tasters(), state.session(session).codes_of(recipe))
   }
 
   // Chance is one in however many sensations the session offered, whether or not they were pressed.
@@ -65,7 +66,8 @@ fn profile_of(state: State, session: Name, recipe: Name) -> Profile {
   plan = state.session(session)
   codes = plan.codes_of(recipe)
   if codes.is_empty() { fail Rejection.no_such_recipe }
-  Profile(gathering.tally(state.panel(session), codes), plan.sensations.size)
+  panel = state.panel(session)
+  Profile(gathering.tally(panel, panel.tasters(), codes), plan.sensations.size)
 }
 
 // The first line says how many tasters each recipe had, and how many votes a sensation needed.

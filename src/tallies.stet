@@ -2,7 +2,7 @@
 // among their tastings of the recipe.
 import ./tastings { Tasting }
 import ./terms {
-  max_repeats, max_sensations, max_tasters, moment_count, SensationIndex, TasterCount,
+  max_repeats, max_sensations, max_tasters, moment_count, MomentIndex, SensationIndex, TasterCount,
 }
 
 // The weight of one vote. Every number up to max_repeats divides it, so nothing is rounded.
@@ -42,6 +42,10 @@ pub type Tally { pub readonly tasters: TasterCount, pub readonly moments: List<V
 pub fn Tally.new() -> Tally {
   no_votes = Votes { tasters: 0, weights: List.filled(max_sensations, 0) }
   Tally { tasters: 0, moments: List.filled(moment_count, no_votes) }
+}
+
+pub fn Tally.weight(self, moment: MomentIndex, sensation: SensationIndex) -> Int {
+  @moments[moment].weights[sensation]
 }
 
 // Call this once for each taster, with all of their tastings of the recipe.
