@@ -1,7 +1,8 @@
 // Builds values for the other tests.
+import ./contests { Contest, Group }
 import ./tallies { Tally }
 import ./tastings { Press, Recording, Tasting }
-import ./terms { Elapsed, SensationIndex }
+import ./terms { Elapsed, SensationCount, SensationIndex }
 
 // Each press is a time and a sensation.
 pub fn tasting(presses: [(Elapsed, SensationIndex)], stopped_at: Elapsed) -> Tasting {
@@ -17,5 +18,25 @@ pub fn steady_tally(groups: [(Int, SensationIndex)]) -> Tally {
     for _ in 0..tasters { tally.add_taster([tasting([(0, sensation)], 1)]) }
   }
 
+  tally
+}
+
+// Each taster is a group of their own, with their presses for the recipe and then for the control.
+// A press's time is its moment, if the first is at 0.
+pub fn contest_of(
+  tasters: [(List<(Elapsed, SensationIndex)>, List<(Elapsed, SensationIndex)>)],
+  buttons: SensationCount,
+) -> Contest {
+  groups = tasters.map(((recipe, control)) => Group {
+    recipe: lone_tally(recipe),
+    control: lone_tally(control),
+  })
+
+  Contest(groups, buttons)
+}
+
+fn lone_tally(presses: [(Elapsed, SensationIndex)]) -> Tally {
+  var tally = Tally()
+  tally.add_taster([tasting(presses, 100)])
   tally
 }
