@@ -91,6 +91,7 @@ test "a booth can't use the leader's commands" {
       "SEQUENCE crisps classic",
       "SHARES crisps classic",
       "COMPARE crisps classic light",
+      "VERDICT crisps classic light",
     )
     expect send("booth", request) == "ERR denied"
   })
@@ -463,6 +464,174 @@ test "whatever fails around the close, a report that has been read never changes
   })
 }
 
+// ## Verdicts
+
+const plain = "PRESS 0 crunchy"
+const bitter = "PRESS 0 crunchy\nPRESS 5000 bitter"
+
+fn taster_name(number: Int) -> Text { "t{number.zero_pad(2)}" }
+
+// Runs a session up to its close. Each row has a code, the first and last of the tasters who taste
+// it, and their presses.
+fn run_session(session: Str, samples: Str, tasters: Size, rows: [(Int, Int, Int, Str)]) {
+  sign_in_leader("leader")
+  sign_in_booth("booth")
+  names = List.filled_by(tasters, i => taster_name(i + 1)).join(",")
+  expect send("leader", "OPEN {session} crunchy,sweet,bitter,salty {samples}") == "OK"
+  expect send("leader", "ENROLL {session} {names}") == "OK"
+  for (code, first, last, presses) in rows {
+    for number in first..=last {
+      replies = send("booth", "START {session} {taster_name(number)} {code}\n{presses}\nSTOP 10000")
+      expect replies.ends_with("OK")
+    }
+  }
+
+  expect send("leader", "CLOSE {session}") == "OK"
+}
+
+test "a verdict lists smaller differences after larger ones, either way round and after a restart" {
+  with_server(() => {
+    run_session("crisps", "417=classic,862=light", 6, [
+      (417, 1, 6, "PRESS 0 crunchy\nPRESS 6000 salty"),
+      (862, 1, 6, "PRESS 0 crunchy\nPRESS 4000 bitter"),
+    ])
+    rest = """
+      different tasters=6 threshold=4 p=0.0313
+      40 60 crunchy classic lead=100.0
+      40 100 bitter light lead=100.0
+      60 100 salty classic lead=100.0
+      """
+    expect send("leader", "VERDICT crisps classic light") == "OK 4\nlight {rest}"
+    expect send("leader", "VERDICT crisps light classic") == "OK 4\nclassic {rest}"
+
+    power_loss()
+    start([])
+    sign_in_leader("after")
+    expect send("after", "VERDICT crisps classic light") == "OK 4\nlight {rest}"
+  })
+}
+
+test "a verdict sees six of twenty tasters change, which a comparison doesn't" {
+  with_server(() => {
+    run_session("paired", "100=std,200=new", 20, [
+      (100, 1, 15, plain),
+      (100, 16, 20, bitter),
+      (200, 1, 6, bitter),
+      (200, 7, 15, plain),
+      (200, 16, 20, bitter),
+    ])
+    expect send("leader", "COMPARE paired std new") == "OK 0 tasters=20,20 threshold=9,9"
+    expect send("leader", "VERDICT paired std new") == """
+      OK 3
+      new different tasters=20 threshold=9 p=0.0313
+      50 100 crunchy std lead=30.0
+      50 100 bitter new lead=30.0
+      """
+  })
+}
+
+test "the 1st and 13th tasters are swapped together" {
+  with_server(() => {
+    run_session("grouped", "100=std,200=new", 20, [
+      (100, 1, 15, plain),
+      (100, 16, 20, bitter),
+      (200, 1, 5, bitter),
+      (200, 6, 12, plain),
+      (200, 13, 13, bitter),
+      (200, 14, 15, plain),
+      (200, 16, 20, bitter),
+    ])
+    expect send("leader", "VERDICT grouped std new")
+      == "OK 1\nnew unclear tasters=20 threshold=9 p=0.0625"
+  })
+}
+
+fn run_many() {
+  run_session("many", "100=std,200=new,300=twin,400=late,500=none", 7, [
+    (100, 1, 7, plain),
+    (200, 1, 7, bitter),
+    (300, 1, 7, plain),
+    (400, 1, 6, bitter),
+  ])
+}
+
+test "each recipe gets a verdict in the order named, which allows for how many there are" {
+  with_server(() => {
+    run_many()
+    expect send("leader", "VERDICT many std twin,new,late") == """
+      OK 5
+      twin unclear tasters=7 threshold=5 p=1.0000
+      new different tasters=7 threshold=5 p=0.0469
+      50 100 crunchy std lead=100.0
+      50 100 bitter new lead=100.0
+      late too_few tasters=6 threshold=4 p=0.0938
+      """
+    expect send("leader", "VERDICT many std none")
+      == "OK 1\nnone too_few tasters=0 threshold=1 p=1.0000"
+  })
+}
+
+test "a verdict splits a taster's vote among repeats, and leaves out one who missed the control" {
+  with_server(() => {
+    run_session("repeats", "100=std,200=new,201=new", 9, [
+      (100, 1, 8, plain),
+      (200, 1, 9, bitter),
+      (201, 1, 4, plain),
+    ])
+    expect send("leader", "VERDICT repeats std new") == """
+      OK 3
+      new different tasters=8 threshold=5 p=0.0078
+      50 100 crunchy std lead=75.0
+      50 100 bitter new lead=75.0
+      """
+  })
+}
+
+test "a verdict isn't swayed by a short stretch that luck could give" {
+  with_server(() => {
+    sweet = "PRESS 0 sweet\nPRESS 5000 salty"
+    crunchy = "PRESS 0 crunchy\nPRESS 5000 salty"
+    run_session("luck", "100=std,200=new", 12, [
+      (100, 1, 6, sweet),
+      (100, 7, 12, crunchy),
+      (200, 1, 6, "{crunchy}\nPRESS 9800 bitter"),
+      (200, 7, 7, "{sweet}\nPRESS 9800 bitter"),
+      (200, 8, 12, sweet),
+    ])
+    expect send("leader", "COMPARE luck std new")
+      == "OK 2 tasters=12,12 threshold=7,7\n98 100 bitter new\n98 100 salty std"
+    expect send("leader", "VERDICT luck std new")
+      == "OK 1\nnew unclear tasters=12 threshold=7 p=0.3906"
+  })
+}
+
+test "a verdict has a comparison's refusals first, then too many recipes, and then duplicates" {
+  with_server(() => {
+    run_many()
+    expect send("leader", "OPEN live crunchy,sweet,bitter,salty 100=std,200=new") == "OK"
+    ten = List.filled(10, "new").join(",")
+    for (request, reason) in [
+      ("many std", "bad_argument"),
+      ("many std new,", "bad_argument"),
+      ("many std,twin new", "bad_argument"),
+      ("gone std {ten},new", "no_such_session"),
+      ("live std new", "session_open"),
+      ("live std nope", "session_open"),
+      ("live std std", "session_open"),
+      ("live std {ten},new", "session_open"),
+      ("many std new,nope", "no_such_recipe"),
+      ("many nope new,new", "no_such_recipe"),
+      ("many std {ten},nope", "no_such_recipe"),
+      ("many std {ten},new", "too_many"),
+      ("many std {ten}", "duplicate"),
+      ("many std new,std", "duplicate"),
+      ("many std new,new", "duplicate"),
+    ] {
+      expect send("leader", "VERDICT {request}") == "ERR {reason}"
+    }
+  })
+}
+
 // ## A model that doesn't know the recipes
 
 type Taster = ann | bo
@@ -524,6 +693,7 @@ fn Model.act(edit self, action: Action) {
       "SEQUENCE crisps {one.name}",
       "SHARES crisps {one.name}",
       "COMPARE crisps {one.name} {other.name}",
+      "VERDICT crisps {one.name} {other.name}",
     ] {
       expect send("leader", request) == "ERR session_open"
       expect send("booth", request) == "ERR denied"

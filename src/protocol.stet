@@ -20,7 +20,11 @@ pub type Query =
   | recipes(session: Name)
   | report(session: Name, report: Report)
 
-pub type Report = sequence(recipe: Name) | shares(recipe: Name) | compare(first: Name, second: Name)
+pub type Report =
+  | sequence(recipe: Name)
+  | shares(recipe: Name)
+  | compare(first: Name, second: Name)
+  | verdict(control: Name, recipes: List<Name>)
 
 pub type BoothRequest = start(Serving) | press(at: Elapsed, sensation: Name) | stop(at: Elapsed)
 
@@ -38,7 +42,7 @@ pub fn parse(line: [u8]) -> Request {
   words = text.words().list()
   match words.first() else "" {
     "OPEN" | "ENROLL" | "PROGRESS" | "DISCARD" | "CLOSE" | "SESSIONS" | "RECIPES" | "SEQUENCE"
-      | "SHARES" | "COMPARE" => :leader(parse_for_leader(words))
+      | "SHARES" | "COMPARE" | "VERDICT" => :leader(parse_for_leader(words))
     "START" | "PRESS" | "STOP" => :booth(parse_for_booth(words))
     else => fail Rejection.unknown_command
   }
@@ -66,6 +70,8 @@ fn parse_for_leader(words: [Str]) -> LeaderRequest {
     ["SHARES", session, recipe] => :query(:report(parse_name(session), :shares(parse_name(recipe))))
     ["COMPARE", session, first, second] =>
       :query(:report(parse_name(session), :compare(parse_name(first), parse_name(second))))
+    ["VERDICT", session, control, recipes] =>
+      :query(:report(parse_name(session), :verdict(parse_name(control), parse_names(recipes))))
     else => fail Rejection.bad_argument
   }
 }

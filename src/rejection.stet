@@ -5,7 +5,7 @@ pub type Rejection =
   | busy    // Try again later.
   | unknown_command
   | bad_argument  // An argument is missing, extra, malformed or out of range.
-  | duplicate     // A list has the same sensation or code twice.
+  | duplicate     // A list has the same sensation, code or recipe twice.
   | too_few       // A session needs two sensations and a sample.
   | too_many      // It would go over one of the server's limits.
   | session_exists

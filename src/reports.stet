@@ -1,13 +1,17 @@
 // The results of a closed session, as the leader reads them.
+import ./contests { Contest, no_swap }
 import ./differences { leads }
 import ./gathering
 import ./profiles { Profile }
 import ./protocol { Report }
 import ./rejection { Rejection }
+import ./sessions { Session }
 import ./spans { Span }
 import ./state { State }
+import ./stretches { Stretch }
 import ./tallies { one_vote }
 import ./terms { moment_count, MomentIndex, Name, SensationIndex }
+import ./verdicts { Judgment, RecipeCount }
 
 // Returns the reply.
 pub fn write(state: State, session: Name, report: Report) -> Text {
@@ -29,6 +33,8 @@ pub fn write(state: State, session: Name, report: Report) -> Text {
         lines = comparison_lines(first_recipe, first, second_recipe, second, names)
         result == listing(lines, [first, second])
       }
+      :verdict(control, recipes) =>
+        result == protocol.listing(verdict_lines(state, session, control, recipes))
     }
   }
 
@@ -47,6 +53,7 @@ pub fn write(state: State, session: Name, report: Report) -> Text {
       second = profile_of(state, session, second_recipe)
       listing(comparison_lines(first_recipe, first, second_recipe, second, names), [first, second])
     }
+    :verdict(control, recipes) => protocol.listing(verdict_lines(state, session, control, recipes))
   }
 }
 
@@ -142,6 +149,66 @@ fn comparison_lines(
   found.sort_by(((span, _)) => (span.start, span.sensation))
   found.map(((span, recipe)) => "{span_line(span, names)} {recipe}")
 }
+
+// ## Verdicts
+
+fn verdict_lines(state: State, session: Name, control: Name, recipes: [Name]) -> List<Text> {
+  plan = state.session(session)
+  count = check_recipes(plan, control, recipes)
+  recipes.flat_map(recipe => {
+    contest = gathering.contest(
+      state.panel(session),
+      plan.codes_of(recipe),
+      plan.codes_of(control),
+      plan.sensations.size,
+    )
+    judgment_lines(contest, verdicts.judge(contest, count), recipe, control, plan.sensations)
+  })
+}
+
+fn check_recipes(plan: Session, control: Name, recipes: [Name]) -> RecipeCount {
+  if plan.codes_of(control).is_empty() { fail Rejection.no_such_recipe }
+  for recipe in recipes {
+    if plan.codes_of(recipe).is_empty() { fail Rejection.no_such_recipe }
+  }
+
+  count = RecipeCount.of(recipes.size) else fail Rejection.too_many
+  for recipe in recipes {
+    if recipe == control or recipes.count(other => other == recipe) > 1 { fail Rejection.duplicate }
+  }
+
+  count
+}
+
+fn judgment_lines(
+  contest: Contest,
+  judgment: Judgment,
+  recipe: Name,
+  control: Name,
+  names: [Name],
+) -> List<Text> {
+  p = rounded(10_000 * judgment.p_swaps, contest.swap_count())
+  heading =
+    "{recipe} {judgment.verdict.name} tasters={contest.tasters} threshold={contest.threshold}"
+  ["{heading} p={p / 10_000}.{(p % 10_000).zero_pad(4)}"]
+    + judgment.listed.map(stretch => stretch_line(contest, stretch, recipe, control, names))
+}
+
+fn stretch_line(
+  contest: Contest,
+  stretch: Stretch,
+  recipe: Name,
+  control: Name,
+  names: [Name],
+) -> Text {
+  span = stretch.span
+  leader = if contest.lead(no_swap, span.start, span.sensation) > 0 { recipe } else { control }
+  tenths = rounded(1_000 * stretch.weight, (span.end - span.start) * contest.tasters * one_vote)
+  "{span_line(span, names)} {leader} lead={tenths / 10}.{tenths % 10}"
+}
+
+// Divides to the nearest whole number. Halves round up.
+fn rounded(dividend: Int, divisor: Int) -> Int { (2 * dividend + divisor) / (2 * divisor) }
 
 // ## Shares
 
