@@ -3,7 +3,8 @@
 import ./chance
 import ./tallies { one_vote, Tally }
 import ./terms {
-  max_sensations, moment_count, MomentIndex, SensationCount, SensationIndex, TasterCount,
+  max_sensations, max_tasters, moment_count, MomentIndex, SensationCount, SensationIndex,
+  TasterCount,
 }
 
 pub const max_groups = 12
@@ -16,27 +17,28 @@ pub type Swap = Int where 0 <= it < 1 << max_groups
 
 pub const no_swap: Swap = 0
 
+// The range keeps overflow tests out of the loop over the swaps.
+type GroupLead = Int where -max_tasters * one_vote <= it <= max_tasters * one_vote
+
 // One sensation at one moment. `total` is its votes in both recipes, which no swap changes, and
 // `leads` has each group's votes for it in the recipe, less those in the control.
-data Cell { total: Int, leads: List<Int> }
+data Cell { total: Int, leads: [GroupLead; max_groups] }
 
 fn Cell.new(groups: [Group], moment: MomentIndex, sensation: SensationIndex) -> Cell {
-  Cell {
-    total: groups.sum(
-      group => group.recipe.weight(moment, sensation) + group.control.weight(moment, sensation)
-    ),
-    leads: groups.map(
-      group => group.recipe.weight(moment, sensation) - group.control.weight(moment, sensation)
-    ),
+  var cell = Cell { total: 0, leads: [0; max_groups] }
+  for i, group in groups {
+    (ours, theirs) =
+      (group.recipe.weight(moment, sensation), group.control.weight(moment, sensation))
+    cell.total += ours + theirs
+    cell.leads[i] = ours - theirs
   }
+
+  cell
 }
 
 fn Cell.lead(self, swap: Swap) -> Int {
   var sum = 0
-  for group, lead in @leads {
-    sum += if ((swap >> group) & 1) == 1 { -lead } else { lead }
-  }
-
+  for group in 0..max_groups { sum += @leads[group] * (1 - 2 * ((swap >> group) & 1)) }
   sum
 }
 

@@ -33,16 +33,20 @@ fn where_ahead(contest: Contest, side: Int) -> List<Stretch> {
 // There can be 2,000 stretches, which is too many to search every swap again for each. So it works
 // backward: a swap begins with all of them set aside, and gets them back one at a time.
 pub fn count_rivals(contest: Contest, stretches: [Stretch]) -> List<Int> {
+  require stretches.is_empty() or not contest.groups.is_empty()
+
   rest = spans.find(
     (moment, sensation) => not stretches.any(stretch => stretch.span.covers(moment, sensation))
   )
   var rivals = List.filled(stretches.size, 0)
-  for swap in 0..contest.swap_count() {
+
+  // Swapping all the other groups gives the same weights, so each search counts for two swaps.
+  for swap in 0..contest.swap_count() / 2 {
     var search = Search(contest, swap)
     for span in rest { search.include(span) }
     for i, stretch in stretches {
       search.include(stretch.span)
-      if search.heaviest >= stretch.weight { rivals[i] += 1 }
+      if search.heaviest >= stretch.weight { rivals[i] += 2 }
     }
   }
 

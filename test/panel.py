@@ -9,6 +9,7 @@ import socket
 import subprocess
 from concurrent.futures import ThreadPoolExecutor
 from fractions import Fraction
+from functools import cache
 from itertools import groupby
 
 PORT = int(os.environ["PORT"])
@@ -32,6 +33,7 @@ def stretch(presses, stop):
 class Recipe:
     def __init__(self, name, sensations, tastings_by_taster):
         self.name = name
+        self.tastings = tastings_by_taster
         self.tasters = n = len(tastings_by_taster)
         self.votes = [dict.fromkeys(sensations, Fraction(0)) for _ in range(100)]
         for repeats in tastings_by_taster.values():
@@ -99,6 +101,60 @@ def expected_reports(session, sensations, first, second):
         shares = [recipe.shares(moment) for moment in range(100)]
         reports[f"SHARES {session} {recipe.name}"] = listing(shares, recipe)
     return reports
+
+
+def rounded(number, places):
+    units = math.floor(number * 10**places + Fraction(1, 2))
+    return f"{units // 10**places}.{units % 10**places:0{places}}"
+
+
+def expected_verdict(sensations, control, recipe):
+    """Returns the lines for one recipe named, searching every swap again in each round."""
+    tasters = sorted(control.tastings.keys() & recipe.tastings.keys())
+    n = len(tasters)
+    among = lambda whole, some: Recipe(whole.name, sensations, {each: whole.tastings[each] for each in some})
+    threshold = among(control, tasters).threshold
+    groups = [[among(whole, tasters[i::12]) for whole in (control, recipe)] for i in range(min(n, 12))]
+
+    vote = math.lcm(*range(1, 17))  # Whole numbers are much faster than fractions.
+
+    @cache
+    def ahead_by_swap(votes_by_group):
+        swaps = [(0, 0)]
+        for a, b in votes_by_group:
+            swaps = [(x + a, y + b) for x, y in swaps] + [(x + b, y + a) for x, y in swaps]
+        ahead = lambda x, y: x > y and (x - y) ** 2 >= n * vote**2 and x >= threshold * vote
+        return [(control.name, x - y) if ahead(x, y) else (recipe.name, y - x) if ahead(y, x) else (None, 0)
+                for x, y in swaps]
+
+    cells = {(moment, sensation): ahead_by_swap(tuple(
+                 tuple(int(side.votes[moment][sensation] * vote) for side in group) for group in groups))
+             for moment in range(100) for sensation in sensations}
+
+    def stretches(swap, aside):
+        for position, sensation in enumerate(sensations):
+            row = [(None, 0) if (moment, sensation) in aside else cells[moment, sensation][swap]
+                   for moment in range(100)]
+            for name, run in groupby(range(100), lambda moment: row[moment][0]):
+                if name is not None:
+                    moments = list(run)
+                    yield moments[0], position, moments[-1] + 1, name, sum(row[each][1] for each in moments)
+
+    listed, aside, first_p = [], set(), None
+    while True:
+        heaviest = [max((each[-1] for each in stretches(swap, aside)), default=0) for swap in range(2 ** len(groups))]
+        p = lambda weight: Fraction(sum(each >= weight for each in heaviest), len(heaviest))
+        first_p = first_p or p(heaviest[0])
+        passed = [each for each in stretches(0, aside) if p(each[-1]) < Fraction(5, 100)]
+        if not passed:
+            break
+        listed += passed
+        aside |= {(moment, sensations[position]) for start, position, end, *_ in passed for moment in range(start, end)}
+
+    verdict = "different" if listed else "too_few" if n < 6 else "unclear"
+    return [f"OK {1 + len(listed)}", f"{recipe.name} {verdict} tasters={n} threshold={threshold} p={rounded(first_p, 4)}"] + [
+        f"{start} {end} {sensations[position]} {name} lead={rounded(Fraction(100 * weight, (end - start) * n * vote), 1)}"
+        for start, position, end, name, weight in sorted(listed)]
 
 
 # The server
@@ -170,7 +226,10 @@ def run_session(rng, session, taster_count, sensation_count, repeats, attendance
         list(booths.map(lambda booth: stream(session, servings[booth::BOOTHS]), range(BOOTHS)))
     leader.do(f"CLOSE {session}")
     recipes = [Recipe(name, sensations, found) for name, found in tastings.items()]
-    return expected_reports(session, sensations, *recipes)
+    reports = expected_reports(session, sensations, *recipes)
+    if sensation_count <= 4 or taster_count <= 9:  # The model is too slow for the rest.
+        reports[f"VERDICT {session} classic light"] = expected_verdict(sensations, *recipes)
+    return reports
 
 
 def main():
@@ -181,6 +240,8 @@ def main():
         for i in range(30):
             sizes = rng.randint(1, 30), rng.randint(2, 12), rng.randint(1, 7)
             reports |= run_session(rng, f"s{i}", *sizes, attendance=rng.choice([0.2, 0.7, 1]))
+        for i in range(12):
+            reports |= run_session(rng, f"small{i}", rng.randint(6, 9), rng.randint(3, 8), rng.randint(1, 7), attendance=0.9)
 
         server.kill()
         server.wait()
@@ -190,6 +251,7 @@ def main():
             found = leader.read_listing(request)
             assert found == expected, (request, found, expected)
         assert sum(len(lines) > 1 for request, lines in reports.items() if "COMPARE" in request) >= 10
+        assert sum(len(lines) > 2 for request, lines in reports.items() if "VERDICT" in request) >= 10
 
         server.terminate()
         assert server.wait(10) == 0
@@ -197,4 +259,5 @@ def main():
         server.kill()
 
 
-main()
+if __name__ == "__main__":
+    main()

@@ -1,0 +1,66 @@
+#!/usr/bin/env python3
+"""Times a VERDICT on 10 recipes, 500 tasters and 20 sensations, in which every sensation at every
+moment is a stretch of its own, while a booth goes on saving tastings. slow/ runs it with the most
+repeats and presses too."""
+import sys
+import time
+from concurrent.futures import ThreadPoolExecutor
+
+from panel import BOOTHS, Client, start_server
+
+REPEATS, PRESSES = map(int, sys.argv[1:] or [1, 100])
+RECIPES = [f"r{i}" for i in range(10)]
+SENSATIONS = [f"s{i}" for i in range(20)]
+TASTERS = [f"t{i:03}" for i in range(500)]
+SAMPLES = list(enumerate((["control"] + RECIPES) * REPEATS, start=100))
+
+
+def stream(seats):
+    """Each 50 tasters flit between two sensations, and do the opposite for the control."""
+    booth = Client("booth")
+    for seat in seats:
+        presses = [[f"PRESS {i} s{seat // 50 * 2 + (i * 100 // PRESSES + flip) % 2}" for i in range(PRESSES)]
+                   for flip in (0, 1)]
+        for code, recipe in SAMPLES:
+            booth.do(f"START largest {TASTERS[seat]} {code}", *presses[recipe == "control"], f"STOP {PRESSES}")
+
+
+def expected_lines(recipe):
+    # Only the swaps of no groups and of all 12 keep a lead of 50, so p is 10 * 2 / 4096.
+    return [f"{recipe} different tasters=500 threshold=34 p=0.0049"] + [
+        f"{moment} {moment + 1} s{i} {recipe if i % 2 == moment % 2 else 'control'} lead=10.0"
+        for moment in range(100) for i in range(20)]
+
+
+def timed(action, *arguments):
+    began = time.monotonic()
+    return action(*arguments), time.monotonic() - began
+
+
+def main():
+    server = start_server()
+    try:
+        leader, booth = Client("leader"), Client("booth")
+        plan = ",".join(f"{code}={recipe}" for code, recipe in SAMPLES)
+        for session in ["largest", "live"]:
+            leader.do(f"OPEN {session} {','.join(SENSATIONS)} {plan}", f"ENROLL {session} {','.join(TASTERS)}")
+
+        with ThreadPoolExecutor(BOOTHS) as pool:
+            list(pool.map(stream, [range(first, 500, BOOTHS) for first in range(BOOTHS)]))
+            leader.do("CLOSE largest")
+            verdict = pool.submit(timed, leader.read_listing, f"VERDICT largest control {','.join(RECIPES)}")
+            waits = []
+            while not verdict.done():
+                _, wait = timed(booth.do, f"START live {TASTERS[len(waits)]} 100", "PRESS 0 s0", "STOP 9")
+                waits.append(wait)
+                time.sleep(0.05)
+
+        lines, seconds = verdict.result()
+        print(f"the verdict took {seconds:.1f} s, and the slowest of {len(waits)} tastings {max(waits):.3f} s")
+        assert lines == ["OK 20010"] + [line for recipe in RECIPES for line in expected_lines(recipe)]
+        assert seconds < 10 and max(waits) < seconds / 2
+    finally:
+        server.kill()
+
+
+main()
