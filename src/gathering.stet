@@ -4,7 +4,11 @@ import ./contests { Contest, Group, max_groups }
 import ./state { Panel }
 import ./tallies { one_vote, Tally }
 import ./tastings { Tasting }
-import ./terms { Code, max_sensations, moment_count, MomentIndex, Name, SensationCount }
+import ./terms {
+  Code, max_sensations, moment_count, MomentIndex, Name, SensationCount, SensationIndex,
+}
+
+part proofs/gathering
 
 // How many of these codes the taster has tasted.
 pub spec fn times_tasted(panel: Panel, codes: [Code], taster: Name) -> Int {
@@ -37,16 +41,19 @@ pub spec fn vote(
   times_held(panel, codes, taster, moment, sensation) * one_vote / tasted
 }
 
-pub fn tally(panel: Panel, tasters: [Name], codes: [Code]) -> Tally {
-  // **No extra weight.** Each taster counts once, and each of their tastings once within their
-  // vote.
-  claim result.tasters == tasters.count(taster => times_tasted(panel, codes, taster) > 0)
-  claim every moment in 0..moment_count {
-    every sensation in 0..max_sensations {
-      result.moments[moment].weights[sensation]
-        == tasters.sum(taster => vote(panel, codes, taster, moment, sensation))
+// **No extra weight.** Each taster counts once, and each of their tastings once within their vote.
+spec fn is_tally_of(found: Tally, panel: Panel, tasters: [Name], codes: [Code]) -> Bool {
+  found.tasters == tasters.count(taster => times_tasted(panel, codes, taster) > 0)
+    and every moment in 0..moment_count {
+      every sensation in 0..max_sensations {
+        found.moments[moment].weights[sensation]
+          == tasters.sum(taster => vote(panel, codes, taster, moment, sensation))
+      }
     }
-  }
+}
+
+pub fn tally(panel: Panel, tasters: [Name], codes: [Code]) -> Tally {
+  claim is_tally_of(result, panel, tasters, codes)
 
   var found = Tally()
   for done, taster in tasters {
@@ -77,30 +84,93 @@ fn repeats_of(panel: Panel, codes: [Code], taster: Name) -> List<Tasting> {
   codes.filter_map(code => panel.tasting(taster, code))
 }
 
+pub spec fn are_dealt(
+  groups: [Group],
+  panel: Panel,
+  tasters: [Name],
+  recipe: [Code],
+  control: [Code],
+) -> Bool {
+  groups.size == min(tasters.size, 12) and every i, group in groups {
+    is_tally_of(group.recipe, panel, hand(i, tasters), recipe)
+      and is_tally_of(group.control, panel, hand(i, tasters), control)
+  }
+}
+
 // `recipe` and `control` are the two recipes' codes.
 pub fn contest(panel: Panel, recipe: [Code], control: [Code], buttons: SensationCount) -> Contest {
+  spec counted = tasters_of_both(panel, recipe, control)
+
+  claim result.buttons == buttons and are_dealt(result.groups, panel, counted, recipe, control)
+
+  // **No extra weight.** However they're dealt, each taster counts once, and has one vote in each
+  // recipe.
+  claim result.tasters == counted.size
+  claim every moment in 0..moment_count {
+    every sensation in 0..max_sensations {
+      contests.votes(result.groups, moment, sensation)
+        == (
+          counted.sum(taster => vote(panel, recipe, taster, moment, sensation)),
+          counted.sum(taster => vote(panel, control, taster, moment, sensation)),
+        )
+    }
+  }
+
   tasters = tasters_of_both(panel, recipe, control)
   groups = List.filled_by(min(tasters.size, max_groups), group => {
     members = dealt_to(group, tasters)
     Group { recipe: tally(panel, members, recipe), control: tally(panel, members, control) }
   })
 
+  prove every i, group in groups { is_tally_of(group.recipe, panel, hand(i, tasters), recipe) }
+  prove every i, group in groups { is_tally_of(group.control, panel, hand(i, tasters), control) }
+  proof tasters_add_up(groups, panel, tasters, recipe, control)
+  prove every moment in 0..moment_count {
+    every sensation in 0..max_sensations {
+      contests.votes(groups, moment, sensation)
+        == (
+          tasters.sum(taster => vote(panel, recipe, taster, moment, sensation)),
+          tasters.sum(taster => vote(panel, control, taster, moment, sensation)),
+        )
+    }
+  } by {
+    votes_add_up(groups, panel, tasters, recipe, control, moment, sensation)
+  }
+
   Contest(groups, buttons)
 }
 
 pub fn tasters_of_both(panel: Panel, recipe: [Code], control: [Code]) -> List<Name> {
+  claim result == panel.tasters().filter(
+    taster => times_tasted(panel, recipe, taster) > 0 and times_tasted(panel, control, taster) > 0
+  )
+
   panel.tasters()
     .filter(taster => has_tasted(panel, recipe, taster) and has_tasted(panel, control, taster))
 }
 
 fn has_tasted(panel: Panel, codes: [Code], taster: Name) -> Bool {
+  claim result == (times_tasted(panel, codes, taster) > 0)
+
   codes.any(code => panel.tasting(taster, code) is not none)
 }
 
 // The tasters are dealt like cards, so the 1st, 13th and 25th go together.
+spec fn hand(group: Int, tasters: [Name]) -> [Name] {
+  claim every taster in result { tasters.has(taster) }
+
+  last = tasters.last() else return []
+  seat = tasters.size - 1
+  hand(group, tasters[..seat]) + if seat % 12 == group { [last] } else { [] }
+}
+
 fn dealt_to(group: Int, tasters: [Name]) -> List<Name> {
+  claim result == hand(group, tasters)
+
   var members = List<Name>()
   for seat, taster in tasters {
+    invariant members == hand(group, tasters[..seat])
+
     if seat % max_groups == group { members.push(taster) }
   }
 

@@ -1,0 +1,97 @@
+part of gathering
+
+proof fn tasters_add_up(
+  groups: [Group],
+  panel: Panel,
+  tasters: [Name],
+  recipe: [Code],
+  control: [Code],
+) {
+  require are_dealt(groups, panel, tasters, recipe, control)
+  require every taster in tasters {
+    times_tasted(panel, recipe, taster) > 0 and times_tasted(panel, control, taster) > 0
+  }
+
+  claim groups.sum(group => group.recipe.tasters) == tasters.size
+  claim every group in groups { group.recipe.tasters == group.control.tasters }
+
+  prove every i, group in groups {
+    group.recipe.tasters == hand(i, tasters).size and group.control.tasters == hand(i, tasters).size
+  }
+
+  prove every i, group in groups { group.recipe.tasters == hand(i, tasters).sum(_ => 1) }
+
+  each_is_dealt_once(tasters, _ => 1)
+  prove range_list(0, groups.size).sum(i => groups[i].recipe.tasters) == tasters.size
+}
+
+proof fn votes_add_up(
+  groups: [Group],
+  panel: Panel,
+  tasters: [Name],
+  recipe: [Code],
+  control: [Code],
+  moment: MomentIndex,
+  sensation: SensationIndex,
+) {
+  require are_dealt(groups, panel, tasters, recipe, control)
+
+  claim contests.votes(groups, moment, sensation)
+    == (
+      tasters.sum(taster => vote(panel, recipe, taster, moment, sensation)),
+      tasters.sum(taster => vote(panel, control, taster, moment, sensation)),
+    )
+
+  hands_add_up(
+    groups,
+    tasters,
+    group => group.recipe.weight(moment, sensation),
+    taster => vote(panel, recipe, taster, moment, sensation),
+  )
+  hands_add_up(
+    groups,
+    tasters,
+    group => group.control.weight(moment, sensation),
+    taster => vote(panel, control, taster, moment, sensation),
+  )
+}
+
+proof fn hands_add_up(
+  groups: [Group],
+  tasters: [Name],
+  total: fn(Group) -> Int,
+  f: fn(Name) -> Int,
+) {
+  require groups.size == min(tasters.size, max_groups)
+  require every i, group in groups { total(group) == hand(i, tasters).sum(f) }
+
+  claim groups.sum(total) == tasters.sum(f)
+
+  each_is_dealt_once(tasters, f)
+  prove groups.map(total) == range_list(0, groups.size).map(i => hand(i, tasters).sum(f))
+}
+
+proof fn each_is_dealt_once(tasters: [Name], f: fn(Name) -> Int) {
+  claim range_list(0, min(tasters.size, max_groups)).sum(group => hand(group, tasters).sum(f))
+    == tasters.sum(f)
+
+  last = tasters.last() else return
+  seat = tasters.size - 1
+  before = tasters[..seat]
+  groups = range_list(0, min(tasters.size, max_groups))
+  each_is_dealt_once(before, f)
+  if seat < max_groups { late_groups_are_empty(seat, before) }
+  prove groups.sum(group => hand(group, before).sum(f)) == before.sum(f)
+  sum_differs_at(
+    groups,
+    seat % 12,
+    group => hand(group, tasters).sum(f),
+    group => hand(group, before).sum(f),
+  )
+}
+
+proof fn late_groups_are_empty(group: Int, tasters: [Name]) {
+  require tasters.size <= group
+
+  claim hand(group, tasters).is_empty()
+}
