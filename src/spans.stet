@@ -5,7 +5,7 @@ import ./terms { max_sensations, moment_count, MomentIndex, SensationIndex }
 pub data Span { start: MomentIndex, end: Int, sensation: SensationIndex }
   where start < end <= moment_count
 
-pub fn Span.covers(self, moment: Int, sensation: Int) -> Bool {
+pub spec fn Span.covers(self, moment: Int, sensation: Int) -> Bool {
   @start <= moment < @end and @sensation == sensation
 }
 

@@ -1,69 +1,264 @@
 // The stretches in which a recipe or the control is ahead, and how many swaps can match each one.
 import ./contests { Contest, no_swap, Swap }
-import ./runs { Runs }
+import ./runs { has_stretch, is_run, Runs }
 import ./spans { Span }
 import ./terms { max_sensations, moment_count, MomentIndex, SensationIndex }
+
+part proofs/stretches
 
 // `weight` is the sum of the leads. It doesn't say who's ahead, so it's the same for a contest
 // whose recipe and control are exchanged.
 pub data Stretch { span: Span, weight: Int }
 
+pub spec fn is_in(stretches: [Stretch], moment: Int, sensation: Int) -> Bool {
+  any stretch in stretches { stretch.span.covers(moment, sensation) }
+}
+
+pub spec fn are_apart(stretches: [Stretch]) -> Bool {
+  every i, one in stretches {
+    every j, other in stretches { i == j or is_apart(one.span, other.span) }
+  }
+}
+
+spec fn is_apart(one: Span, other: Span) -> Bool {
+  one.sensation != other.sensation or one.end <= other.start or other.end <= one.start
+}
+
+// A sensation's lead at each moment after a swap, with nobody ahead in what's set aside.
+pub spec fn leads(
+  contest: Contest,
+  swap: Int,
+  aside: [Stretch],
+  sensation: SensationIndex,
+) -> [Int] {
+  opaque
+
+  claim result.size == moment_count and every moment in 0..moment_count {
+    result[moment]
+      == if is_in(aside, moment, sensation) {
+        0
+      } else {
+        contest.lead_after(swap, moment, sensation)
+      }
+  }
+
+  range_list(0, moment_count).map(moment => if is_in(aside, moment, sensation) {
+    0
+  } else {
+    contest.lead_after(swap, moment, sensation)
+  })
+}
+
+// Whether it's a longest run of moments with the same recipe ahead, and has the sum of their leads.
+pub spec fn Stretch.is_real(self, contest: Contest) -> Bool {
+  (start, end) = (@span.start, @span.end)
+  real = leads(contest, no_swap, [], @span.sensation)
+  is_run(real, start, end)
+    and not is_run(real, start - 1, end)
+    and not is_run(real, start, end + 1)
+    and @weight == real[start..end].sum().abs()
+}
+
+// Whether the swap has a stretch at least as heavy, in any sensation and for either recipe.
+pub spec fn is_rival(contest: Contest, swap: Int, aside: [Stretch], weight: Int) -> Bool {
+  any sensation in 0..max_sensations { has_stretch(leads(contest, swap, aside, sensation), weight) }
+}
+
+pub spec fn rivals(contest: Contest, aside: [Stretch], weight: Int) -> Int {
+  range_list(0, contest.swap_count()).count(swap => is_rival(contest, swap, aside, weight))
+}
+
 // Returns the real tastings' stretches, lightest first.
 pub fn find(contest: Contest) -> List<Stretch> {
-  found = where_ahead(contest, 1) + where_ahead(contest, -1)
-  found.sorted_by(stretch => (stretch.weight, stretch.span.start, stretch.span.sensation))
+  claim are_apart(result) and every stretch in result { stretch.is_real(contest) }
+  claim every moment in 0..moment_count {
+    every sensation in 0..max_sensations {
+      if contest.lead_after(no_swap, moment, sensation) != 0 { is_in(result, moment, sensation) }
+    }
+  }
+
+  claim every i in 1..result.size { result[i - 1].order() < result[i].order() }
+
+  ours = where_ahead(contest, 1)
+  theirs = where_ahead(contest, -1)
+  proof sides_are_apart(contest, ours, theirs)
+  spec found = ours + theirs
+  sorted = (ours + theirs).sorted_by(stretch => stretch.order())
+  proof permutation_all_pairs(sorted, found, (one, other) => is_apart(one.span, other.span))
+  prove are_apart(sorted)
+  prove every stretch in found { sorted.has(stretch) }
+  sorted
 }
+
+fn Stretch.order(self) -> (Int, Int, Int) { (@weight, @span.start, @span.sensation) }
 
 // `side` is 1 for the recipe, and -1 for the control.
 fn where_ahead(contest: Contest, side: Int) -> List<Stretch> {
-  ahead = spans.find((moment, sensation) => side * contest.lead(no_swap, moment, sensation) > 0)
-  ahead.map(span => {
-    var weight = 0
-    for moment in span.start..span.end {
-      weight += side * contest.lead(no_swap, moment, span.sensation)
-    }
+  require side == 1 or side == -1
 
-    Stretch { span, weight }
-  })
+  claim are_just_ahead(result, contest, side)
+  claim are_apart(result) and every stretch in result { stretch.is_real(contest) }
+
+  ahead = spans.find((moment, sensation) => contest.lead(no_swap, moment, sensation).sign() == side)
+  prove every span in ahead {
+    every moment in span.start..span.end {
+      contest.lead_after(no_swap, moment, span.sensation).sign() == side
+    }
+  }
+
+  prove every moment in 0..moment_count {
+    every sensation in 0..max_sensations {
+      if contest.lead_after(no_swap, moment, sensation).sign() == side {
+        spans.is_covered(ahead, moment, sensation)
+      }
+    }
+  }
+
+  found = ahead.map(span => Stretch { span, weight: weigh(contest, span) })
+  prove every i in 0..found.size { found[i].is_real(contest) } by {
+    spans_are_longest(contest, side, ahead, i)
+  }
+
+  found
+}
+
+fn weigh(contest: Contest, span: Span) -> Int {
+  spec real = leads(contest, no_swap, [], span.sensation)
+
+  claim result == real[span.start..span.end].sum().abs()
+
+  var sum = 0
+  for moment in span.start..span.end {
+    invariant sum == real[span.start..moment].sum()
+
+    sum += contest.lead(no_swap, moment, span.sensation)
+  }
+
+  sum.abs()
 }
 
 // For each of the stretches, counts the swaps that have one at least as heavy, once the stretches
 // after it in the list are set aside.
-//
-// There can be 2,000 stretches, which is too many to search every swap again for each. So it works
-// backward: a swap begins with all of them set aside, and gets them back one at a time.
 pub fn count_rivals(contest: Contest, stretches: [Stretch]) -> List<Int> {
   require stretches.is_empty() or not contest.groups.is_empty()
+  proved require are_apart(stretches)
 
-  rest = spans.find(
-    (moment, sensation) => not stretches.any(stretch => stretch.span.covers(moment, sensation))
-  )
-  var rivals = List.filled(stretches.size, 0)
-
-  // Swapping all the other groups gives the same weights, so each search counts for two swaps.
-  for swap in 0..contest.swap_count() / 2 {
-    var search = Search(contest, swap)
-    for span in rest { search.include(span) }
-    for i, stretch in stretches {
-      search.include(stretch.span)
-      if search.heaviest >= stretch.weight { rivals[i] += 2 }
-    }
+  claim result.size == stretches.size
+  claim every i, stretch in stretches {
+    result[i] == rivals(contest, stretches[i + 1..], stretch.weight)
   }
 
-  rivals
+  rest = spans.find((moment, sensation) => not includes(stretches, moment, sensation))
+  prove is_the_rest(rest, stretches)
+  var counts = List.filled(stretches.size, 0)
+
+  // Swapping all the other groups gives the same weights, so each search counts for two swaps.
+  half = contest.swap_count() / 2
+  for swap in 0..half {
+    invariant counts.size == stretches.size and every i, stretch in stretches {
+      counts[i]
+        == 2 * range_list(0, swap)
+          .count(each => is_rival(contest, each, stretches[i + 1..], stretch.weight))
+    }
+
+    matched = match_each(contest, swap, rest, stretches)
+    counts = List.filled_by(counts.size, i => counts[i] + if matched[i] { 2 } else { 0 })
+  }
+
+  prove every i, stretch in stretches {
+    counts[i] == rivals(contest, stretches[i + 1..], stretch.weight)
+  } by {
+    half_the_swaps_are_enough(contest, stretches[i + 1..], stretch.weight)
+  }
+
+  counts
 }
 
-// The weight of a swap's heaviest stretch, in the spans that have been included so far.
-type Search { contest: read Contest, swap: Swap, sensations: List<Runs>, heaviest: Int = 0 }
+fn includes(stretches: [Stretch], moment: MomentIndex, sensation: SensationIndex) -> Bool {
+  claim result == is_in(stretches, moment, sensation)
 
-fn Search.new(contest: Contest, swap: Swap) -> Search {
-  Search { contest, swap, sensations: List.filled(max_sensations, Runs()) }
+  stretches.any(
+    each => each.span.sensation == sensation and each.span.start <= moment < each.span.end
+  )
 }
 
-fn Search.include(edit self, span: Span) {
-  edit row = @sensations[span.sensation]
+// Returns which of the stretches one swap can match. `rest` has the moments that are in none.
+//
+// There can be 2,000 stretches, which is too many to search the swap again for each. So it works
+// backward: it begins with all of them set aside, and gets them back one at a time.
+fn match_each(contest: Contest, swap: Swap, rest: [Span], stretches: [Stretch]) -> List<Bool> {
+  proved require are_apart(stretches) and is_the_rest(rest, stretches)
+
+  claim result.size == stretches.size
+  claim every i, stretch in stretches {
+    result[i] == is_rival(contest, swap, stretches[i + 1..], stretch.weight)
+  }
+
+  var search = Search(), matched = List<Bool>()
+  for done, span in rest {
+    invariant every sensation in 0..max_sensations {
+      every moment in 0..moment_count {
+        search.rows[sensation].leads[moment]
+          == if spans.is_covered(rest[..done], moment, sensation) {
+            contest.lead_after(swap, moment, sensation)
+          } else {
+            0
+          }
+      }
+    }
+
+    search.include(contest, swap, span)
+  }
+
+  for done, stretch in stretches {
+    invariant search.has_all_but(contest, swap, stretches[done..])
+    invariant matched.size == done and every i in 0..done {
+      matched[i] == is_rival(contest, swap, stretches[i + 1..], stretches[i].weight)
+    }
+
+    spec before = search
+    search.include(contest, swap, stretch.span)
+    proof gets_one_back(before, search, contest, swap, stretches, done)
+    proof heaviest_decides(search, contest, swap, stretches[done + 1..], stretch.weight)
+    matched.push(search.heaviest >= stretch.weight)
+  }
+
+  matched
+}
+
+// The weight of a swap's heaviest stretch, in the spans that have been included so far. There's a
+// row for each sensation.
+type Search { rows: List<Runs>, heaviest: Int = 0 }
+  claim @rows.size == max_sensations
+  claim (every row in @rows { row.heaviest <= @heaviest })
+    and any row in @rows { row.heaviest == @heaviest }
+
+fn Search.new() -> Search {
+  claim every row in result.rows {
+    every lead in row.leads { lead == 0 }
+  }
+
+  rows = List.filled(max_sensations, Runs())
+  prove rows[0].heaviest == 0
+  Search { rows }
+}
+
+fn Search.include(edit self, contest: Contest, swap: Swap, span: Span) {
+  claim @is_with(old self, contest, swap, span)
+
+  edit row = @rows[span.sensation]
+  spec before = row
   for moment in span.start..span.end {
-    row.fill(moment, @contest.lead(@swap, moment, span.sensation))
+    invariant row.heaviest >= before.heaviest and every each in 0..moment_count {
+      row.leads[each]
+        == if span.start <= each < moment {
+          contest.lead_after(swap, each, span.sensation)
+        } else {
+          before.leads[each]
+        }
+    }
+
+    row.fill(moment, contest.lead(swap, moment, span.sensation))
   }
 
   @heaviest = max(@heaviest, row.heaviest)

@@ -64,7 +64,8 @@ fn model_stretches(tasters: [(Choices, Choices)], aside: [Span]) -> List<(Span, 
       span = Span { start: part_ends[part], end: part_ends[part + 1], sensation }
       gap = tasters.count(each => each.0[part] == sensation)
         - tasters.count(each => each.1[part] == sensation)
-      is_aside = aside.any(each => each.covers(span.start, sensation))
+      is_aside =
+        aside.any(each => each.sensation == sensation and each.start <= span.start < each.end)
       lead = if gap * gap >= tasters.size and not is_aside { gap } else { 0 }
       weight = lead.abs() * (span.end - span.start)
       if lead * before > 0 {

@@ -1,0 +1,218 @@
+part of stretches
+
+// ## The real stretches
+
+spec fn are_just_ahead(found: [Stretch], contest: Contest, side: Int) -> Bool {
+  every moment in 0..moment_count {
+    every sensation in 0..max_sensations {
+      is_in(found, moment, sensation)
+        == (contest.lead_after(no_swap, moment, sensation).sign() == side)
+    }
+  }
+}
+
+proof fn sides_are_apart(contest: Contest, ours: [Stretch], theirs: [Stretch]) {
+  require are_just_ahead(ours, contest, 1) and are_just_ahead(theirs, contest, -1)
+  require are_apart(ours) and are_apart(theirs)
+
+  claim are_apart(ours + theirs)
+
+  prove every one in ours {
+    every other in theirs { is_apart(one.span, other.span) }
+  } by {
+    moment = max(one.span.start, other.span.start)
+    prove not (is_in(ours, moment, one.span.sensation)
+      and is_in(theirs, moment, one.span.sensation))
+    prove not (one.span.covers(moment, one.span.sensation)
+      and other.span.covers(moment, one.span.sensation))
+  }
+}
+
+proof fn spans_are_longest(contest: Contest, side: Int, ahead: [Span], i: Int) {
+  require (side == 1 or side == -1) and 0 <= i < ahead.size and spans.are_whole_and_in_order(ahead)
+
+  span = ahead[i]
+
+  require every moment in span.start..span.end {
+    contest.lead_after(no_swap, moment, span.sensation).sign() == side
+  }
+
+  require every moment in 0..moment_count {
+    if contest.lead_after(no_swap, moment, span.sensation).sign() == side {
+      spans.is_covered(ahead, moment, span.sensation)
+    }
+  }
+
+  real = leads(contest, no_swap, [], span.sensation)
+
+  claim is_run(real, span.start, span.end)
+    and not is_run(real, span.start - 1, span.end)
+    and not is_run(real, span.start, span.end + 1)
+
+  prove not spans.is_covered(ahead, span.start - 1, span.sensation)
+    and not spans.is_covered(ahead, span.end, span.sensation)
+  prove every moment in span.start..span.end { real[moment].sign() == side }
+  prove real[span.start].sign() == side
+  prove span.start == 0 or real[span.start - 1].sign() != side
+  prove span.end == moment_count or real[span.end].sign() != side
+}
+
+// ## Searching a swap
+
+spec fn is_the_rest(rest: [Span], stretches: [Stretch]) -> Bool {
+  every moment in 0..moment_count {
+    every sensation in 0..max_sensations {
+      spans.is_covered(rest, moment, sensation) != is_in(stretches, moment, sensation)
+    }
+  }
+}
+
+spec fn Search.has_all_but(self, contest: Contest, swap: Int, aside: [Stretch]) -> Bool {
+  every sensation in 0..max_sensations {
+    every moment in 0..moment_count {
+      @rows[sensation].leads[moment]
+        == if is_in(aside, moment, sensation) {
+          0
+        } else {
+          contest.lead_after(swap, moment, sensation)
+        }
+    }
+  }
+}
+
+spec fn Search.is_with(self, before: Search, contest: Contest, swap: Int, span: Span) -> Bool {
+  every sensation in 0..max_sensations {
+    every moment in 0..moment_count {
+      @rows[sensation].leads[moment]
+        == if span.covers(moment, sensation) {
+          contest.lead_after(swap, moment, sensation)
+        } else {
+          before.rows[sensation].leads[moment]
+        }
+    }
+  }
+}
+
+proof fn gets_one_back(
+  before: Search,
+  after: Search,
+  contest: Contest,
+  swap: Int,
+  stretches: [Stretch],
+  i: Int,
+) {
+  require 0 <= i < stretches.size and are_apart(stretches)
+  require before.has_all_but(contest, swap, stretches[i..])
+    and after.is_with(before, contest, swap, stretches[i].span)
+
+  claim after.has_all_but(contest, swap, stretches[i + 1..])
+
+  prove every sensation in 0..max_sensations {
+    every moment in 0..moment_count {
+      is_in(stretches[i + 1..], moment, sensation)
+        == (is_in(stretches[i..], moment, sensation)
+          and not stretches[i].span.covers(moment, sensation))
+    }
+  }
+}
+
+proof fn heaviest_decides(
+  search: Search,
+  contest: Contest,
+  swap: Int,
+  aside: [Stretch],
+  weight: Int,
+) {
+  require search.has_all_but(contest, swap, aside)
+
+  claim is_rival(contest, swap, aside, weight) == (search.heaviest >= weight)
+
+  prove every sensation in 0..max_sensations {
+    has_stretch(leads(contest, swap, aside, sensation), weight)
+      == (search.rows[sensation].heaviest >= weight)
+  } by {
+    row = search.rows[sensation]
+    prove leads(contest, swap, aside, sensation) == row.leads
+    prove has_stretch(row.leads, weight) == (row.heaviest >= weight)
+  }
+}
+
+// ## Opposite swaps
+
+pub proof fn a_mirror_has_the_same_runs(one: [Int], other: [Int], start: Int, end: Int) {
+  require one.size == other.size and every i, lead in one { other[i] == -lead }
+
+  claim is_run(one, start, end) == is_run(other, start, end)
+  claim if 0 <= start <= end <= one.size { one[start..end].sum() == -other[start..end].sum() }
+}
+
+proof fn a_mirror_has_the_same_weights(one: [Int], other: [Int], weight: Int) {
+  require one.size == other.size and every i, lead in one { other[i] == -lead }
+
+  claim has_stretch(one, weight) == has_stretch(other, weight)
+
+  prove every start in 0..=one.size {
+    every end in start..=one.size {
+      is_run(one, start, end) == is_run(other, start, end)
+        and one[start..end].sum().abs() == other[start..end].sum().abs()
+    }
+  } by {
+    a_mirror_has_the_same_runs(one, other, start, end)
+  }
+}
+
+proof fn opposite_swaps_agree(contest: Contest, swap: Int, aside: [Stretch], weight: Int) {
+  require 0 <= swap < contest.swap_count()
+
+  opposite = contest.swap_count() - 1 - swap
+
+  claim is_rival(contest, swap, aside, weight) == is_rival(contest, opposite, aside, weight)
+
+  prove every sensation in 0..max_sensations {
+    has_stretch(leads(contest, swap, aside, sensation), weight)
+      == has_stretch(leads(contest, opposite, aside, sensation), weight)
+  } by {
+    prove every moment in 0..moment_count {
+      contest.lead_after(opposite, moment, sensation)
+        == -contest.lead_after(swap, moment, sensation)
+    } by {
+      contests.the_opposite_swap_mirrors(contest, swap, moment, sensation)
+    }
+
+    a_mirror_has_the_same_weights(
+      leads(contest, swap, aside, sensation),
+      leads(contest, opposite, aside, sensation),
+      weight,
+    )
+  }
+}
+
+proof fn half_the_swaps_are_enough(contest: Contest, aside: [Stretch], weight: Int) {
+  require not contest.groups.is_empty()
+
+  all = contest.swap_count()
+
+  claim rivals(contest, aside, weight)
+    == 2 * range_list(0, all / 2).count(swap => is_rival(contest, swap, aside, weight))
+
+  prove all % 2 == 0
+  prove every swap in 0..all {
+    is_rival(contest, swap, aside, weight) == is_rival(contest, all - 1 - swap, aside, weight)
+  } by {
+    opposite_swaps_agree(contest, swap, aside, weight)
+  }
+
+  both_ends_count_alike(all, all / 2, swap => is_rival(contest, swap, aside, weight))
+  range_list_join(0, all / 2, all)
+}
+
+proof fn both_ends_count_alike(all: Int, first: Int, f: fn(Int) -> Bool) {
+  decreases first
+  require 0 <= first <= all and every i in 0..all { f(i) == f(all - 1 - i) }
+
+  claim range_list(0, first).count(f) == range_list(all - first, all).count(f)
+
+  if first == 0 { return }
+  both_ends_count_alike(all, first - 1, f)
+  range_list_join(all - first, all - first + 1, all)
+}
