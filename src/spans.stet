@@ -14,7 +14,7 @@ pub spec fn is_covered(spans: [Span], moment: Int, sensation: Int) -> Bool {
 }
 
 // Spans that start together are in the order of their sensations.
-spec fn Span.is_before(self, other: Span) -> Bool {
+pub spec fn Span.is_before(self, other: Span) -> Bool {
   @start < other.start or (@start == other.start and @sensation < other.sensation)
 }
 

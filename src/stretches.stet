@@ -78,6 +78,7 @@ pub fn find(contest: Contest) -> List<Stretch> {
   }
 
   claim every i in 1..result.size { result[i - 1].order() < result[i].order() }
+  claim result.is_empty() or not contest.groups.is_empty()
 
   ours = where_ahead(contest, 1)
   theirs = where_ahead(contest, -1)
@@ -86,6 +87,10 @@ pub fn find(contest: Contest) -> List<Stretch> {
   sorted = (ours + theirs).sorted_by(stretch => stretch.order())
   proof permutation_all_pairs(sorted, found, (one, other) => is_apart(one.span, other.span))
   prove are_apart(sorted)
+  if not sorted.is_empty() {
+    proof somebody_tasted(contest, sorted[0])
+  }
+
   prove every stretch in found { sorted.has(stretch) }
   sorted
 }
@@ -140,8 +145,7 @@ fn weigh(contest: Contest, span: Span) -> Int {
 // For each of the stretches, counts the swaps that have one at least as heavy, once the stretches
 // after it in the list are set aside.
 pub fn count_rivals(contest: Contest, stretches: [Stretch]) -> List<Int> {
-  require stretches.is_empty() or not contest.groups.is_empty()
-  proved require are_apart(stretches)
+  proved require are_apart(stretches) and (stretches.is_empty() or not contest.groups.is_empty())
 
   claim result.size == stretches.size
   claim every i, stretch in stretches {

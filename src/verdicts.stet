@@ -1,6 +1,8 @@
 // Whether a recipe really differs from the control, and in which stretches.
-import ./contests { Contest }
-import ./stretches { Stretch }
+import ./contests { Contest, no_swap, Swap }
+import ./stretches { is_rival, rivals, Stretch }
+
+part proofs/verdicts
 
 pub const max_recipes = 10
 
@@ -14,15 +16,61 @@ pub type Verdict = different | unclear | too_few
 // The heaviest stretch's p is `p_swaps` out of all the contest's swaps.
 pub data Judgment { verdict: Verdict, p_swaps: Int, listed: List<Stretch> }
 
+// Whether a stretch of this weight has a p below 0.05.
+spec fn is_rare(contest: Contest, aside: [Stretch], weight: Int, recipes: Int) -> Bool {
+  100 * rivals(contest, aside, weight) * recipes < 5 * contest.swap_count()
+}
+
 pub fn judge(contest: Contest, recipes: RecipeCount) -> Judgment {
+  spec all = stretches.find(contest)
+
+  // A stretch is listed just if it's rare once the heavier ones are set aside, and they're listed.
+  claim every i, stretch in all {
+    result.listed.has(stretch)
+      == every j in i..all.size { is_rare(contest, all[j + 1..], all[j].weight, recipes) }
+  }
+
+  claim every stretch in result.listed { all.has(stretch) and stretch.is_real(contest) }
+  claim every i in 1..result.listed.size {
+    result.listed[i - 1].span.is_before(result.listed[i].span)
+  }
+
+  claim result.p_swaps
+    == if all.last() is some(heaviest) {
+      min(rivals(contest, [], heaviest.weight) * recipes, contest.swap_count())
+    } else {
+      contest.swap_count()
+    }
+
+  claim (result.verdict is :different) == not result.listed.is_empty()
+  claim (result.verdict is :too_few)
+    == (result.listed.is_empty() and contest.tasters < 6 + [2, 4, 7].count(step => recipes >= step))
+  claim result.stands_out(contest, recipes)
+
   found = stretches.find(contest)
-  rivals = stretches.count_rivals(contest, found)
+  counts = stretches.count_rivals(contest, found)
   swaps = contest.swap_count()
 
   // Setting a stretch aside can only lower another's p. So going down from the heaviest, until one
   // fails, lists the same stretches as testing all of them in rounds.
-  failed = rivals.find_last_where(count => odds_against_luck * count * recipes >= swaps)
+  failed = counts.find_last_where(count => odds_against_luck * count * recipes >= swaps)
   listed = found[(failed else -1) + 1..]
+  prove every i in 0..found.size {
+    is_rare(contest, found[i + 1..], found[i].weight, recipes)
+      == (odds_against_luck * counts[i] * recipes < swaps)
+  }
+
+  prove stretches.are_apart(listed)
+  prove every i, stretch in found { listed.has(stretch) == (i > (failed else -1)) }
+  if not listed.is_empty() {
+    spec heaviest = found[found.size - 1]
+    prove found[found.size..] == []
+    proof stretches.the_real_tastings_are_a_rival(contest, heaviest)
+    prove listed.has(heaviest) and is_rare(contest, [], heaviest.weight, recipes)
+  }
+
+  in_order = listed.sorted_by(stretch => (stretch.span.start, stretch.span.sensation))
+  prove stretches.are_apart(in_order)
   verdict: Verdict = if not listed.is_empty() {
     :different
   } else if contest.tasters < fewest_tasters(recipes) {
@@ -31,11 +79,7 @@ pub fn judge(contest: Contest, recipes: RecipeCount) -> Judgment {
     :unclear
   }
 
-  Judgment {
-    verdict,
-    p_swaps: min((rivals.last() else swaps) * recipes, swaps),
-    listed: listed.sorted_by(stretch => (stretch.span.start, stretch.span.sensation)),
-  }
+  Judgment { verdict, p_swaps: min((counts.last() else swaps) * recipes, swaps), listed: in_order }
 }
 
 // With fewer, no p could be low enough.
@@ -44,4 +88,50 @@ table fewest_tasters(recipes: RecipeCount) -> Int {
   2..=3 => 7
   4..=6 => 8
   else  => 9
+}
+
+// **Luck.** `panels` has what each swap would be as the real tastings, and `judgments` what it
+// would get.
+pub proof fn luck_is_rarely_different(
+  real: Contest,
+  recipes: RecipeCount,
+  panels: [Contest],
+  judgments: [Judgment],
+) {
+  require panels.size == real.swap_count() and judgments.size == panels.size
+  require every swap, panel in panels {
+    panel.is_swap_of(real, swap)
+      and judge(panel, recipes) returns _
+      and judgments[swap] == judge(panel, recipes)
+  }
+
+  claim 100 * judgments.count(judgment => judgment.verdict is :different) * recipes
+    < 5 * panels.size
+
+  prove every swap, panel in panels { judgments[swap].stands_out(panel, recipes) }
+
+  few_stand_out(real, recipes, panels, judgments)
+}
+
+// Swapping every group exchanges the recipe with the control.
+pub proof fn the_control_could_be_either(one: Contest, other: Contest, recipes: RecipeCount) {
+  require other.is_swap_of(one, one.swap_count() - 1)
+
+  claim if judge(one, recipes) returns ours {
+    if judge(other, recipes) returns theirs { ours == theirs }
+  }
+
+  all = Swap(one.swap_count() - 1)
+  contests.a_swap_keeps_the_panel(other, one, all)
+  stretches.an_exchange_keeps_the_stretches(one, other)
+  found = stretches.find(one)
+  prove every i, stretch in found {
+    rivals(one, found[i + 1..], stretch.weight) == rivals(other, found[i + 1..], stretch.weight)
+  } by {
+    stretches.a_swap_keeps_the_rivals(other, one, all, found[i + 1..], stretch.weight)
+  }
+
+  prove if stretches.count_rivals(one, found) returns ours {
+    if stretches.count_rivals(other, found) returns theirs { ours == theirs }
+  }
 }

@@ -145,3 +145,17 @@ pub proof fn swaps_combine(
 pub proof fn no_swap_changes_nothing(contest: Contest) {
   claim contest.groups_after(no_swap) == contest.groups
 }
+
+pub proof fn an_exchange_mirrors(
+  one: Contest,
+  other: Contest,
+  moment: MomentIndex,
+  sensation: SensationIndex,
+) {
+  require other.is_swap_of(one, one.swap_count() - 1)
+
+  claim other.lead_after(no_swap, moment, sensation) == -one.lead_after(no_swap, moment, sensation)
+
+  swaps_combine(other, one, Swap(one.swap_count() - 1), no_swap, moment, sensation)
+  the_opposite_swap_mirrors(one, no_swap, moment, sensation)
+}

@@ -57,6 +57,41 @@ proof fn spans_are_longest(contest: Contest, side: Int, ahead: [Span], i: Int) {
   prove span.end == moment_count or real[span.end].sign() != side
 }
 
+// The same recipe is ahead throughout, going by the votes themselves.
+pub proof fn one_recipe_is_ahead(contest: Contest, stretch: Stretch) {
+  require stretch.is_real(contest)
+
+  span = stretch.span
+
+  claim contest.lead_after(no_swap, span.start, span.sensation) != 0
+  claim every moment in span.start..span.end {
+    (ours, theirs) = contests.votes(contest.groups, moment, span.sensation)
+    if contest.lead_after(no_swap, span.start, span.sensation) > 0 {
+      contest.is_ahead(ours, theirs)
+    } else {
+      contest.is_ahead(theirs, ours)
+    }
+  }
+
+  contests.no_swap_changes_nothing(contest)
+  real = leads(contest, no_swap, [], span.sensation)
+  prove every moment in span.start..span.end {
+    real[moment] == contest.lead_after(no_swap, moment, span.sensation)
+  }
+
+  prove every moment in span.start..span.end {
+    real[moment] != 0 and (real[moment] > 0) == (real[span.start] > 0)
+  }
+}
+
+proof fn somebody_tasted(contest: Contest, stretch: Stretch) {
+  require stretch.is_real(contest)
+
+  claim not contest.groups.is_empty()
+
+  one_recipe_is_ahead(contest, stretch)
+}
+
 // ## Searching a swap
 
 spec fn is_the_rest(rest: [Span], stretches: [Stretch]) -> Bool {
@@ -215,4 +250,155 @@ proof fn both_ends_count_alike(all: Int, first: Int, f: fn(Int) -> Bool) {
   if first == 0 { return }
   both_ends_count_alike(all, first - 1, f)
   range_list_join(all - first, all - first + 1, all)
+}
+
+// ## Swaps as the real tastings
+
+pub proof fn the_real_tastings_are_a_rival(contest: Contest, stretch: Stretch) {
+  require stretch.is_real(contest)
+
+  claim is_rival(contest, no_swap, [], stretch.weight)
+
+  prove has_stretch(leads(contest, no_swap, [], stretch.span.sensation), stretch.weight)
+}
+
+// Whichever swap is taken as real, the swaps are the same ones in another order.
+pub proof fn a_swap_keeps_the_rivals(
+  swapped: Contest,
+  real: Contest,
+  first: Swap,
+  aside: [Stretch],
+  weight: Int,
+) {
+  require swapped.is_swap_of(real, first)
+
+  claim rivals(swapped, aside, weight) == rivals(real, aside, weight)
+  claim is_rival(swapped, no_swap, aside, weight) == is_rival(real, first, aside, weight)
+
+  all = real.swap_count()
+  prove every swap in 0..all {
+    is_rival(swapped, swap, aside, weight) == is_rival(real, first ^ swap, aside, weight)
+  } by {
+    rivals_combine(swapped, real, first, Swap(swap), aside, weight)
+  }
+
+  prove every swap in 0..all { 0 <= (first ^ swap) < all } by {
+    combining_twice_undoes(real.groups.size, first, Swap(swap))
+  }
+
+  combining_keeps_a_count(real.groups.size, first, all, swap => is_rival(real, swap, aside, weight))
+  rivals_combine(swapped, real, first, no_swap, aside, weight)
+}
+
+proof fn rivals_combine(
+  swapped: Contest,
+  real: Contest,
+  first: Swap,
+  second: Swap,
+  aside: [Stretch],
+  weight: Int,
+) {
+  require swapped.is_swap_of(real, first)
+
+  claim is_rival(swapped, second, aside, weight) == is_rival(real, first ^ second, aside, weight)
+
+  prove every sensation in 0..max_sensations {
+    leads(swapped, second, aside, sensation) == leads(real, first ^ second, aside, sensation)
+  } by {
+    prove every moment in 0..moment_count {
+      swapped.lead_after(second, moment, sensation)
+        == real.lead_after(first ^ second, moment, sensation)
+    } by {
+      contests.swaps_combine(swapped, real, first, second, moment, sensation)
+    }
+  }
+}
+
+proof fn combining_twice_undoes(groups: Int, first: Swap, second: Swap) {
+  require 0 <= groups <= contests.max_groups and first < 1 << groups and second < 1 << groups
+
+  claim 0 <= (first ^ second) < 1 << groups and (first ^ (first ^ second)) == second
+}
+
+proof fn combining_keeps_a_count(groups: Int, first: Swap, done: Int, f: fn(Int) -> Bool) {
+  decreases done
+  require 0 <= groups <= contests.max_groups and first < 1 << groups and 0 <= done <= 1 << groups
+
+  all = 1 << groups
+
+  claim range_list(0, all).count(i => (first ^ i) < done and f(first ^ i))
+    == range_list(0, done).count(f)
+
+  if done == 0 { return }
+  combining_keeps_a_count(groups, first, done - 1, f)
+  at = first ^ (done - 1)
+  combining_twice_undoes(groups, first, Swap(done - 1))
+  prove every i in 0..all { i == at or (first ^ i) != done - 1 } by {
+    combining_twice_undoes(groups, first, Swap(i))
+  }
+
+  count_differs_at(
+    range_list(0, all),
+    at,
+    i => (first ^ i) < done and f(first ^ i),
+    i => (first ^ i) < done - 1 and f(first ^ i),
+  )
+}
+
+pub proof fn an_exchange_keeps_the_stretches(one: Contest, other: Contest) {
+  require other.is_swap_of(one, one.swap_count() - 1)
+
+  claim find(one) == find(other)
+
+  (ours, theirs) = (find(one), find(other))
+  prove every stretch in ours { theirs.has(stretch) } by {
+    an_exchange_keeps_one(one, other, stretch)
+    a_real_stretch_is_found(other, theirs, stretch)
+  }
+
+  prove every stretch in theirs { ours.has(stretch) } by {
+    an_exchange_keeps_one(one, other, stretch)
+    a_real_stretch_is_found(one, ours, stretch)
+  }
+
+  same_members_sorted(ours, theirs, (a, b) => a.order() < b.order())
+}
+
+proof fn an_exchange_keeps_one(one: Contest, other: Contest, stretch: Stretch) {
+  require other.is_swap_of(one, one.swap_count() - 1)
+
+  claim stretch.is_real(one) == stretch.is_real(other)
+
+  (start, end, sensation) = (stretch.span.start, stretch.span.end, stretch.span.sensation)
+  prove every moment in 0..moment_count {
+    other.lead_after(no_swap, moment, sensation) == -one.lead_after(no_swap, moment, sensation)
+  } by {
+    contests.an_exchange_mirrors(one, other, moment, sensation)
+  }
+
+  (ours, theirs) = (leads(one, no_swap, [], sensation), leads(other, no_swap, [], sensation))
+  a_mirror_has_the_same_runs(ours, theirs, start, end)
+  a_mirror_has_the_same_runs(ours, theirs, start - 1, end)
+  a_mirror_has_the_same_runs(ours, theirs, start, end + 1)
+}
+
+proof fn a_real_stretch_is_found(contest: Contest, found: [Stretch], stretch: Stretch) {
+  require stretch.is_real(contest) and every each in found { each.is_real(contest) }
+  require every moment in 0..moment_count {
+    every sensation in 0..max_sensations {
+      if contest.lead_after(no_swap, moment, sensation) != 0 { is_in(found, moment, sensation) }
+    }
+  }
+
+  claim found.has(stretch)
+
+  span = stretch.span
+  real = leads(contest, no_swap, [], span.sensation)
+  prove real[span.start] != 0
+  prove is_in(found, span.start, span.sensation)
+  if found.first_where(each => each.span.covers(span.start, span.sensation)) is some(other) {
+    prove other.is_real(contest)
+    prove other.span.start == span.start
+    prove other.span.end == span.end
+  }
 }
