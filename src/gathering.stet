@@ -176,3 +176,31 @@ fn dealt_to(group: Int, tasters: [Name]) -> List<Name> {
 
   members
 }
+
+// Exchanging the two recipes' codes swaps every group.
+pub proof fn an_exchange_is_a_swap(
+  panel: Panel,
+  first: [Code],
+  second: [Code],
+  buttons: SensationCount,
+) {
+  claim if contest(panel, first, second, buttons) returns one {
+    if contest(panel, second, first, buttons) returns other {
+      other.is_swap_of(one, one.swap_count() - 1)
+    }
+  }
+
+  prove tasters_of_both(panel, first, second) == tasters_of_both(panel, second, first)
+  prove if contest(panel, first, second, buttons) returns one {
+    if contest(panel, second, first, buttons) returns other {
+      other.groups.size == one.groups.size
+        and every i, group in one.groups { other.groups[i] == group.after(true) }
+    }
+  }
+
+  prove if contest(panel, first, second, buttons) returns one {
+    one.groups_after(one.swap_count() - 1) == one.groups.map(group => group.after(true))
+  } by {
+    contests.the_last_swap_has_every_group(contest(panel, first, second, buttons))
+  }
+}

@@ -7,7 +7,7 @@ import ./protocol { Report }
 import ./rejection { Rejection }
 import ./sessions { Session }
 import ./spans { Span }
-import ./state { State }
+import ./state { Panel, State }
 import ./stretches { Stretch }
 import ./tallies { one_vote }
 import ./terms { moment_count, MomentIndex, Name, SensationIndex }
@@ -33,8 +33,9 @@ pub fn write(state: State, session: Name, report: Report) -> Text {
         lines = comparison_lines(first_recipe, first, second_recipe, second, names)
         result == listing(lines, [first, second])
       }
-      :verdict(control, recipes) =>
-        result == protocol.listing(verdict_lines(state, session, control, recipes))
+      :verdict(control, recipes) => result == protocol.listing(
+        verdict_lines(state.panel(session), state.session(session), control, recipes)
+      )
     }
   }
 
@@ -53,7 +54,9 @@ pub fn write(state: State, session: Name, report: Report) -> Text {
       second = profile_of(state, session, second_recipe)
       listing(comparison_lines(first_recipe, first, second_recipe, second, names), [first, second])
     }
-    :verdict(control, recipes) => protocol.listing(verdict_lines(state, session, control, recipes))
+    :verdict(control, recipes) => protocol.listing(
+      verdict_lines(state.panel(session), state.session(session), control, recipes)
+    )
   }
 }
 
@@ -152,63 +155,141 @@ fn comparison_lines(
 
 // ## Verdicts
 
-fn verdict_lines(state: State, session: Name, control: Name, recipes: [Name]) -> List<Text> {
-  plan = state.session(session)
+fn verdict_lines(panel: Panel, plan: Session, control: Name, recipes: [Name]) -> List<Text> {
+  claim if succeeds {
+    count = check_recipes(plan, control, recipes)
+    result == recipes.flat_map(recipe => lines_for(panel, plan, control, recipe, count))
+  }
+
   count = check_recipes(plan, control, recipes)
-  recipes.flat_map(recipe => {
-    contest = gathering.contest(
-      state.panel(session),
-      plan.codes_of(recipe),
-      plan.codes_of(control),
-      plan.sensations.size,
-    )
-    judgment_lines(contest, verdicts.judge(contest, count), recipe, control, plan.sensations)
-  })
+  recipes.flat_map(recipe => lines_for(panel, plan, control, recipe, count))
 }
 
 fn check_recipes(plan: Session, control: Name, recipes: [Name]) -> RecipeCount {
-  if plan.codes_of(control).is_empty() { fail Rejection.no_such_recipe }
-  for recipe in recipes {
-    if plan.codes_of(recipe).is_empty() { fail Rejection.no_such_recipe }
+  spec named = [control] + recipes
+
+  claim if not plan.is_closed {
+    fails Rejection.session_open
+  } else if any name in named { plan.codes_of(name).is_empty() } {
+    fails Rejection.no_such_recipe
+  } else if not (1 <= recipes.size <= 10) {
+    fails Rejection.too_many
+  } else if any name in named { named.count(other => other == name) > 1 } {
+    fails Rejection.duplicate
+  } else {
+    succeeds and result == recipes.size
+  }
+
+  names = [control] + recipes
+  for name in names {
+    if plan.codes_of(name).is_empty() { fail Rejection.no_such_recipe }
   }
 
   count = RecipeCount.of(recipes.size) else fail Rejection.too_many
-  for recipe in recipes {
-    if recipe == control or recipes.count(other => other == recipe) > 1 { fail Rejection.duplicate }
+  for name in names {
+    if names.count(other => other == name) > 1 { fail Rejection.duplicate }
   }
 
   count
 }
 
-fn judgment_lines(
-  contest: Contest,
-  judgment: Judgment,
-  recipe: Name,
+// One recipe's verdict, and then its stretches.
+fn lines_for(
+  panel: Panel,
+  plan: Session,
   control: Name,
-  names: [Name],
+  recipe: Name,
+  count: RecipeCount,
 ) -> List<Text> {
+  claim if succeeds {
+    contest = contest_of(panel, plan, control, recipe)
+    judgment = verdicts.judge(contest, count)
+    result.size == 1 + judgment.listed.size
+      and result[0] == verdict_line(contest, judgment, recipe)
+      and every i, stretch in judgment.listed {
+        result[i + 1] == stretch_line(contest, stretch, control, recipe, plan.sensations)
+      }
+  }
+
+  contest = contest_of(panel, plan, control, recipe)
+  judgment = verdicts.judge(contest, count)
+  [verdict_line(contest, judgment, recipe)] + judgment.listed.map(
+    stretch => stretch_line(contest, stretch, control, recipe, plan.sensations)
+  )
+}
+
+fn contest_of(panel: Panel, plan: Session, control: Name, recipe: Name) -> Contest {
+  claim if succeeds {
+    result == gathering.contest(
+      panel,
+      plan.codes_of(recipe),
+      plan.codes_of(control),
+      plan.sensations.size,
+    )
+  }
+
+  gathering.contest(panel, plan.codes_of(recipe), plan.codes_of(control), plan.sensations.size)
+}
+
+fn verdict_line(contest: Contest, judgment: Judgment, recipe: Name) -> Text {
   p = rounded(10_000 * judgment.p_swaps, contest.swap_count())
-  heading =
-    "{recipe} {judgment.verdict.name} tasters={contest.tasters} threshold={contest.threshold}"
-  ["{heading} p={p / 10_000}.{(p % 10_000).zero_pad(4)}"]
-    + judgment.listed.map(stretch => stretch_line(contest, stretch, recipe, control, names))
+  counted = "tasters={contest.tasters} threshold={contest.threshold}"
+  "{recipe} {judgment.verdict.name} {counted} p={p / 10_000}.{(p % 10_000).zero_pad(4)}"
 }
 
 fn stretch_line(
   contest: Contest,
   stretch: Stretch,
-  recipe: Name,
   control: Name,
+  recipe: Name,
   names: [Name],
 ) -> Text {
-  span = stretch.span
-  leader = if contest.lead(no_swap, span.start, span.sensation) > 0 { recipe } else { control }
-  tenths = rounded(1_000 * stretch.weight, (span.end - span.start) * contest.tasters * one_vote)
-  "{span_line(span, names)} {leader} lead={tenths / 10}.{tenths % 10}"
+  proved require stretch.is_real(contest)
+
+  claim describes(
+    result,
+    stretch.span,
+    names,
+    " " + leader_of(contest, stretch, control, recipe) + " lead=" + lead_text(contest, stretch),
+  )
+
+  "{span_line(stretch.span, names)} {leader_of(contest, stretch, control, recipe)} lead={lead_text(contest, stretch)}"
 }
 
-// Divides to the nearest whole number. Halves round up.
-fn rounded(dividend: Int, divisor: Int) -> Int { (2 * dividend + divisor) / (2 * divisor) }
+fn leader_of(contest: Contest, stretch: Stretch, control: Name, recipe: Name) -> Name {
+  proved require stretch.is_real(contest)
+
+  // **Chance.** All through the stretch, the recipe that's named has more votes than the other, and
+  // enough to clear chance.
+  claim every moment in stretch.span.start..stretch.span.end {
+    (ours, theirs) = contests.votes(contest.groups, moment, stretch.span.sensation)
+    result == (if ours > theirs { recipe } else { control })
+      and ours != theirs
+      and max(ours, theirs) >= contest.threshold * one_vote
+  }
+
+  proof stretches.one_recipe_is_ahead(contest, stretch)
+  if contest.lead(no_swap, stretch.span.start, stretch.span.sensation) > 0 {
+    recipe
+  } else {
+    control
+  }
+}
+
+fn lead_text(contest: Contest, stretch: Stretch) -> Text {
+  moments = stretch.span.end - stretch.span.start
+  tenths = rounded(1_000 * stretch.weight, moments * contest.tasters * one_vote)
+  "{tenths / 10}.{tenths % 10}"
+}
+
+fn rounded(dividend: Int, divisor: Int) -> Int {
+  require dividend >= 0 and divisor > 0
+
+  // It's the nearest whole number, and halves round up.
+  claim -divisor < 2 * (result * divisor - dividend) <= divisor
+
+  (2 * dividend + divisor) / (2 * divisor)
+}
 
 // ## Shares
 

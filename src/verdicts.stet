@@ -21,13 +21,20 @@ spec fn is_rare(contest: Contest, aside: [Stretch], weight: Int, recipes: Int) -
   100 * rivals(contest, aside, weight) * recipes < 5 * contest.swap_count()
 }
 
+// Whether this stretch and each heavier one is rare, once those that are heavier still are set
+// aside.
+spec fn are_rare_from(first: Int, contest: Contest, found: [Stretch], recipes: Int) -> Bool {
+  opaque
+  every i in max(first, 0)..found.size {
+    is_rare(contest, found[i + 1..], found[i].weight, recipes)
+  }
+}
+
 pub fn judge(contest: Contest, recipes: RecipeCount) -> Judgment {
   spec all = stretches.find(contest)
 
-  // A stretch is listed just if it's rare once the heavier ones are set aside, and they're listed.
   claim every i, stretch in all {
-    result.listed.has(stretch)
-      == every j in i..all.size { is_rare(contest, all[j + 1..], all[j].weight, recipes) }
+    result.listed.has(stretch) == are_rare_from(i, contest, all, recipes)
   }
 
   claim every stretch in result.listed { all.has(stretch) and stretch.is_real(contest) }
@@ -55,11 +62,7 @@ pub fn judge(contest: Contest, recipes: RecipeCount) -> Judgment {
   // fails, lists the same stretches as testing all of them in rounds.
   failed = counts.find_last_where(count => odds_against_luck * count * recipes >= swaps)
   listed = found[(failed else -1) + 1..]
-  prove every i in 0..found.size {
-    is_rare(contest, found[i + 1..], found[i].weight, recipes)
-      == (odds_against_luck * counts[i] * recipes < swaps)
-  }
-
+  proof the_heaviest_pass(contest, found, counts, recipes, (failed else -1) + 1)
   prove stretches.are_apart(listed)
   prove every i, stretch in found { listed.has(stretch) == (i > (failed else -1)) }
   if not listed.is_empty() {
@@ -71,6 +74,7 @@ pub fn judge(contest: Contest, recipes: RecipeCount) -> Judgment {
 
   in_order = listed.sorted_by(stretch => (stretch.span.start, stretch.span.sensation))
   prove stretches.are_apart(in_order)
+  prove every i, stretch in found { in_order.has(stretch) == (i > (failed else -1)) }
   verdict: Verdict = if not listed.is_empty() {
     :different
   } else if contest.tasters < fewest_tasters(recipes) {

@@ -64,8 +64,17 @@ proof fn first_groups_add_up(
     group => group.recipe.weight(moment, sensation) + group.control.weight(moment, sensation)
   )
 
-  if count > 0 {
-    first_groups_add_up(cell, contest, count - 1, swap, moment, sensation)
+  if count == 0 { return }
+  first_groups_add_up(cell, contest, count - 1, swap, moment, sensation)
+  if count <= groups.size {
+    (before, last) = (
+      votes(contest.groups_after(swap)[..count - 1], moment, sensation),
+      contest.groups_after(swap)[count - 1],
+    )
+
+    // The last group adds its own votes, whichever way round they are.
+    prove ours == before.0 + last.recipe.weight(moment, sensation)
+      and theirs == before.1 + last.control.weight(moment, sensation)
   }
 }
 
@@ -158,4 +167,14 @@ pub proof fn an_exchange_mirrors(
 
   swaps_combine(other, one, Swap(one.swap_count() - 1), no_swap, moment, sensation)
   the_opposite_swap_mirrors(one, no_swap, moment, sensation)
+}
+
+pub proof fn the_last_swap_has_every_group(contest: Contest) {
+  all = contest.swap_count() - 1
+
+  claim contest.groups_after(all) == contest.groups.map(group => group.after(true))
+
+  prove every i in 0..contest.groups.size { is_swapped(all, i) } by {
+    bits_are_opposite(no_swap, contest.groups.size, i)
+  }
 }

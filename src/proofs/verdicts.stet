@@ -1,5 +1,28 @@
 part of verdicts
 
+proof fn the_heaviest_pass(
+  contest: Contest,
+  found: [Stretch],
+  counts: [Int],
+  recipes: Int,
+  first: Int,
+) {
+  require counts.size == found.size and 0 <= first <= found.size
+  require every i, stretch in found { counts[i] == rivals(contest, found[i + 1..], stretch.weight) }
+  require every i in first..counts.size {
+    odds_against_luck * counts[i] * recipes < contest.swap_count()
+  }
+
+  require first == 0 or odds_against_luck * counts[first - 1] * recipes >= contest.swap_count()
+
+  claim every i in 0..found.size { are_rare_from(i, contest, found, recipes) == (i >= first) }
+  claim first == found.size or is_rare(contest, [], found[found.size - 1].weight, recipes)
+
+  prove every i in first..found.size { is_rare(contest, found[i + 1..], found[i].weight, recipes) }
+  prove first == 0 or not is_rare(contest, found[first..], found[first - 1].weight, recipes)
+  prove found[found.size..] == []
+}
+
 // A verdict of `different` has a stretch that's rare before anything is set aside.
 spec fn Judgment.stands_out(self, contest: Contest, recipes: Int) -> Bool {
   @verdict is not :different or any stretch in @listed {
