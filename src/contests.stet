@@ -47,8 +47,6 @@ fn Cell.new(groups: [Group], moment: MomentIndex, sensation: SensationIndex) -> 
 
   var cell = Cell { total: 0, leads: [0; max_groups] }
   for i, group in groups {
-    invariant cell.is_made_from(groups[..i], moment, sensation)
-
     (ours, theirs) =
       (group.recipe.weight(moment, sensation), group.control.weight(moment, sensation))
     cell.total += ours + theirs
@@ -62,11 +60,7 @@ fn Cell.lead(self, swap: Swap) -> Int {
   claim result == @lead_of_first(max_groups, swap)
 
   var sum = 0
-  for group in 0..max_groups {
-    invariant sum == @lead_of_first(group, swap)
-
-    sum += @leads[group] * (1 - 2 * ((swap >> group) & 1))
-  }
+  for group in 0..max_groups { sum += @leads[group] * (1 - 2 * ((swap >> group) & 1)) }
 
   sum
 }

@@ -122,8 +122,6 @@ pub fn contest(panel: Panel, recipe: [Code], control: [Code], buttons: Sensation
     Group { recipe: tally(panel, members, recipe), control: tally(panel, members, control) }
   })
 
-  prove every i, group in groups { is_tally_of(group.recipe, panel, hand(i, tasters), recipe) }
-  prove every i, group in groups { is_tally_of(group.control, panel, hand(i, tasters), control) }
   proof tasters_add_up(groups, panel, tasters, recipe, control)
   prove every moment in 0..moment_count {
     every sensation in 0..max_sensations {
@@ -169,8 +167,6 @@ fn dealt_to(group: Int, tasters: [Name]) -> List<Name> {
 
   var members = List<Name>()
   for seat, taster in tasters {
-    invariant members == hand(group, tasters[..seat])
-
     if seat % max_groups == group { members.push(taster) }
   }
 
@@ -190,7 +186,6 @@ pub proof fn an_exchange_is_a_swap(
     }
   }
 
-  prove tasters_of_both(panel, first, second) == tasters_of_both(panel, second, first)
   prove if contest(panel, first, second, buttons) returns one {
     if contest(panel, second, first, buttons) returns other {
       other.groups.size == one.groups.size

@@ -77,21 +77,18 @@ pub fn find(contest: Contest) -> List<Stretch> {
     }
   }
 
+  claim every i in 1..result.size { result[i - 1].weight <= result[i].weight }
   claim every i in 1..result.size { result[i - 1].order() < result[i].order() }
   claim result.is_empty() or not contest.groups.is_empty()
 
   ours = where_ahead(contest, 1)
   theirs = where_ahead(contest, -1)
   proof sides_are_apart(contest, ours, theirs)
-  spec found = ours + theirs
   sorted = (ours + theirs).sorted_by(stretch => stretch.order())
-  proof permutation_all_pairs(sorted, found, (one, other) => is_apart(one.span, other.span))
-  prove are_apart(sorted)
   if not sorted.is_empty() {
     proof somebody_tasted(contest, sorted[0])
   }
 
-  prove every stretch in found { sorted.has(stretch) }
   sorted
 }
 
@@ -105,20 +102,6 @@ fn where_ahead(contest: Contest, side: Int) -> List<Stretch> {
   claim are_apart(result) and every stretch in result { stretch.is_real(contest) }
 
   ahead = spans.find((moment, sensation) => contest.lead(no_swap, moment, sensation).sign() == side)
-  prove every span in ahead {
-    every moment in span.start..span.end {
-      contest.lead_after(no_swap, moment, span.sensation).sign() == side
-    }
-  }
-
-  prove every moment in 0..moment_count {
-    every sensation in 0..max_sensations {
-      if contest.lead_after(no_swap, moment, sensation).sign() == side {
-        spans.is_covered(ahead, moment, sensation)
-      }
-    }
-  }
-
   found = ahead.map(span => Stretch { span, weight: weigh(contest, span) })
   prove every i in 0..found.size { found[i].is_real(contest) } by {
     spans_are_longest(contest, side, ahead, i)
@@ -153,7 +136,6 @@ pub fn count_rivals(contest: Contest, stretches: [Stretch]) -> List<Int> {
   }
 
   rest = spans.find((moment, sensation) => not includes(stretches, moment, sensation))
-  prove is_the_rest(rest, stretches)
   var counts = List.filled(stretches.size, 0)
 
   // Swapping all the other groups gives the same weights, so each search counts for two swaps.
@@ -215,6 +197,7 @@ fn match_each(contest: Contest, swap: Swap, rest: [Span], stretches: [Stretch]) 
   }
 
   for done, stretch in stretches {
+    // Just the stretches from this one on are still set aside.
     invariant search.has_all_but(contest, swap, stretches[done..])
     invariant matched.size == done and every i in 0..done {
       matched[i] == is_rival(contest, swap, stretches[i + 1..], stretches[i].weight)

@@ -61,20 +61,13 @@ pub fn judge(contest: Contest, recipes: RecipeCount) -> Judgment {
   // Setting a stretch aside can only lower another's p. So going down from the heaviest, until one
   // fails, lists the same stretches as testing all of them in rounds.
   failed = counts.find_last_where(count => odds_against_luck * count * recipes >= swaps)
-  listed = found[(failed else -1) + 1..]
-  proof the_heaviest_pass(contest, found, counts, recipes, (failed else -1) + 1)
-  prove stretches.are_apart(listed)
-  prove every i, stretch in found { listed.has(stretch) == (i > (failed else -1)) }
+  first = (failed else -1) + 1
+  listed = in_report_order(found, first)
+  proof the_heaviest_pass(contest, found, counts, recipes, first)
   if not listed.is_empty() {
-    spec heaviest = found[found.size - 1]
-    prove found[found.size..] == []
-    proof stretches.the_real_tastings_are_a_rival(contest, heaviest)
-    prove listed.has(heaviest) and is_rare(contest, [], heaviest.weight, recipes)
+    proof stretches.the_real_tastings_are_a_rival(contest, found[found.size - 1])
   }
 
-  in_order = listed.sorted_by(stretch => (stretch.span.start, stretch.span.sensation))
-  prove stretches.are_apart(in_order)
-  prove every i, stretch in found { in_order.has(stretch) == (i > (failed else -1)) }
   verdict: Verdict = if not listed.is_empty() {
     :different
   } else if contest.tasters < fewest_tasters(recipes) {
@@ -83,7 +76,19 @@ pub fn judge(contest: Contest, recipes: RecipeCount) -> Judgment {
     :unclear
   }
 
-  Judgment { verdict, p_swaps: min((counts.last() else swaps) * recipes, swaps), listed: in_order }
+  Judgment { verdict, p_swaps: min((counts.last() else swaps) * recipes, swaps), listed }
+}
+
+// Returns the stretches from `first` on, in the order of a comparison's lines.
+fn in_report_order(found: [Stretch], first: Int) -> List<Stretch> {
+  require 0 <= first <= found.size
+  proved require stretches.are_apart(found)
+
+  claim result.size == found.size - first and every stretch in result { found.has(stretch) }
+  claim every i, stretch in found { result.has(stretch) == (i >= first) }
+  claim every i in 1..result.size { result[i - 1].span.is_before(result[i].span) }
+
+  found[first..].sorted_by(stretch => (stretch.span.start, stretch.span.sensation))
 }
 
 // With fewer, no p could be low enough.
@@ -111,8 +116,6 @@ pub proof fn luck_is_rarely_different(
 
   claim 100 * judgments.count(judgment => judgment.verdict is :different) * recipes
     < 5 * panels.size
-
-  prove every swap, panel in panels { judgments[swap].stands_out(panel, recipes) }
 
   few_stand_out(real, recipes, panels, judgments)
 }

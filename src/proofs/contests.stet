@@ -97,9 +97,6 @@ pub proof fn the_opposite_swap_mirrors(
   }
 
   (one, other) = (contest.groups_after(swap), contest.groups_after(opposite))
-  prove every i in 0..one.size {
-    other[i].recipe == one[i].control and other[i].control == one[i].recipe
-  }
 
   prove other.map(group => group.recipe.weight(moment, sensation))
     == one.map(group => group.control.weight(moment, sensation))
@@ -119,9 +116,6 @@ pub proof fn a_swap_keeps_the_panel(swapped: Contest, real: Contest, first: Int)
   require swapped.is_swap_of(real, first)
 
   claim swapped.tasters == real.tasters and swapped.threshold == real.threshold
-
-  prove swapped.groups.map(group => group.recipe.tasters)
-    == real.groups.map(group => group.recipe.tasters)
 }
 
 // One swap after another is the swap of the groups that are in just one of them.

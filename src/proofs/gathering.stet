@@ -68,7 +68,6 @@ proof fn hands_add_up(
   claim groups.sum(total) == tasters.sum(f)
 
   each_is_dealt_once(tasters, f)
-  prove groups.map(total) == range_list(0, groups.size).map(i => hand(i, tasters).sum(f))
 }
 
 proof fn each_is_dealt_once(tasters: [Name], f: fn(Name) -> Int) {

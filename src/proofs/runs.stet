@@ -26,8 +26,6 @@ proof fn nothing_is_heavy(leads: [Int]) {
   require every lead in leads { lead == 0 }
 
   claim has_stretch(leads, 0) and not has_stretch(leads, 1)
-
-  prove is_run(leads, 0, 0)
 }
 
 proof fn joins(leads: [Int], ends: [Run], moment: Int, lead: Int, run: Run) {
@@ -46,22 +44,9 @@ proof fn joins(leads: [Int], ends: [Run], moment: Int, lead: Int, run: Run) {
 
   claim run.is_stretch_at(leads.with_item_at(moment, lead), moment)
 
-  if joins_left {
-    prove is_an_end(leads, moment - 1)
-    prove ends[moment - 1].is_stretch_at(leads, moment - 1)
-    prove ends[moment - 1].end == moment
-  }
+  if joins_left { prove is_an_end(leads, moment - 1) }
 
-  if joins_right {
-    prove is_an_end(leads, moment + 1)
-    prove ends[moment + 1].is_stretch_at(leads, moment + 1)
-    prove ends[moment + 1].start == moment + 1
-  }
-
-  after = leads.with_item_at(moment, lead)
   prove run.sum == leads[run.start..moment].sum() + lead + leads[moment + 1..run.end].sum()
-  prove after[run.start..run.end] == leads[run.start..moment] + [lead] + leads[moment + 1..run.end]
-  prove every each in run.start..run.end { after[each].sign() == lead.sign() }
 }
 
 proof fn others_are_kept(leads: [Int], ends: [Run], moment: Int, lead: Int, run: Run) {
@@ -78,11 +63,7 @@ proof fn others_are_kept(leads: [Int], ends: [Run], moment: Int, lead: Int, run:
   prove every each in 0..ends.size {
     if is_an_end(after, each) { updated[each].is_stretch_at(after, each) }
   } by {
-    if run.start <= each < run.end {
-      prove each == run.start or each == run.end - 1
-      prove run.is_stretch_at(after, each)
-    } else {
-      prove is_an_end(leads, each)
+    if each < run.start or each >= run.end {
       one_is_kept(leads, moment, lead, run, ends[each], each)
     }
   }
@@ -97,11 +78,6 @@ proof fn one_is_kept(leads: [Int], moment: Int, lead: Int, run: Run, other: Run,
   require at < run.start or at >= run.end
 
   claim other.is_stretch_at(after, at)
-
-  prove other.end <= moment or other.start > moment
-  prove after[other.start..other.end] == leads[other.start..other.end]
-  prove if other.end == moment { side_at(leads, run.start - 1) == side_at(leads, at) }
-  prove if other.start == moment + 1 { side_at(leads, run.end) == side_at(leads, at) }
 }
 
 proof fn only_the_new_run_is_heavier(
@@ -123,50 +99,18 @@ proof fn only_the_new_run_is_heavier(
   claim has_stretch(after, weight) and not has_stretch(after, weight + 1)
 
   prove is_run(after, run.start, run.end)
-  prove every start in 0..=leads.size {
-    every end in start..=leads.size {
-      if is_run(leads, start, end) and leads[start..end].sum().abs() >= heaviest {
-        has_stretch(after, heaviest)
-      }
-    }
-  } by {
-    prove end <= moment or start > moment or start == end
-    prove after[start..end] == leads[start..end]
-    prove is_run(after, start, end)
-  }
 
-  prove has_stretch(after, heaviest)
-  prove has_stretch(after, run.sum.abs())
   prove every start in 0..=leads.size {
     every end in start..=leads.size {
       if is_run(after, start, end) { after[start..end].sum().abs() <= weight }
     }
   } by {
-    if start <= moment < end {
-      prove run.start <= start and end <= run.end
-      a_part_is_lighter(after, run.start, start, end, run.end)
-    } else {
-      prove after[start..end] == leads[start..end]
-      prove is_run(leads, start, end)
-    }
+    if start <= moment < end { a_part_is_lighter(after, run.start, start, end, run.end) }
   }
 }
 
-pub proof fn a_part_is_lighter(leads: [Int], first: Int, start: Int, end: Int, last: Int) {
+proof fn a_part_is_lighter(leads: [Int], first: Int, start: Int, end: Int, last: Int) {
   require first <= start <= end <= last and is_run(leads, first, last)
 
   claim leads[start..end].sum().abs() <= leads[first..last].sum().abs()
-
-  prove leads[first..last].sum()
-    == leads[first..start].sum() + leads[start..end].sum() + leads[end..last].sum()
-
-  if every moment in first..last { leads[moment] > 0 } {
-    prove leads[first..start].sum() >= 0
-      and leads[start..end].sum() >= 0
-      and leads[end..last].sum() >= 0
-  } else {
-    prove leads[first..start].sum() <= 0
-      and leads[start..end].sum() <= 0
-      and leads[end..last].sum() <= 0
-  }
 }

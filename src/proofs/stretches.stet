@@ -23,8 +23,6 @@ proof fn sides_are_apart(contest: Contest, ours: [Stretch], theirs: [Stretch]) {
     moment = max(one.span.start, other.span.start)
     prove not (is_in(ours, moment, one.span.sensation)
       and is_in(theirs, moment, one.span.sensation))
-    prove not (one.span.covers(moment, one.span.sensation)
-      and other.span.covers(moment, one.span.sensation))
   }
 }
 
@@ -51,10 +49,7 @@ proof fn spans_are_longest(contest: Contest, side: Int, ahead: [Span], i: Int) {
 
   prove not spans.is_covered(ahead, span.start - 1, span.sensation)
     and not spans.is_covered(ahead, span.end, span.sensation)
-  prove every moment in span.start..span.end { real[moment].sign() == side }
   prove real[span.start].sign() == side
-  prove span.start == 0 or real[span.start - 1].sign() != side
-  prove span.end == moment_count or real[span.end].sign() != side
 }
 
 // The same recipe is ahead throughout, going by the votes themselves.
@@ -77,10 +72,6 @@ pub proof fn one_recipe_is_ahead(contest: Contest, stretch: Stretch) {
   real = leads(contest, no_swap, [], span.sensation)
   prove every moment in span.start..span.end {
     real[moment] == contest.lead_after(no_swap, moment, span.sensation)
-  }
-
-  prove every moment in span.start..span.end {
-    real[moment] != 0 and (real[moment] > 0) == (real[span.start] > 0)
   }
 }
 
@@ -141,14 +132,6 @@ proof fn gets_one_back(
     and after.is_with(before, contest, swap, stretches[i].span)
 
   claim after.has_all_but(contest, swap, stretches[i + 1..])
-
-  prove every sensation in 0..max_sensations {
-    every moment in 0..moment_count {
-      is_in(stretches[i + 1..], moment, sensation)
-        == (is_in(stretches[i..], moment, sensation)
-          and not stretches[i].span.covers(moment, sensation))
-    }
-  }
 }
 
 proof fn heaviest_decides(
@@ -168,13 +151,12 @@ proof fn heaviest_decides(
   } by {
     row = search.rows[sensation]
     prove leads(contest, swap, aside, sensation) == row.leads
-    prove has_stretch(row.leads, weight) == (row.heaviest >= weight)
   }
 }
 
 // ## Opposite swaps
 
-pub proof fn a_mirror_has_the_same_runs(one: [Int], other: [Int], start: Int, end: Int) {
+proof fn a_mirror_has_the_same_runs(one: [Int], other: [Int], start: Int, end: Int) {
   require one.size == other.size and every i, lead in one { other[i] == -lead }
 
   claim is_run(one, start, end) == is_run(other, start, end)
@@ -230,7 +212,6 @@ proof fn half_the_swaps_are_enough(contest: Contest, aside: [Stretch], weight: I
   claim rivals(contest, aside, weight)
     == 2 * range_list(0, all / 2).count(swap => is_rival(contest, swap, aside, weight))
 
-  prove all % 2 == 0
   prove every swap in 0..all {
     is_rival(contest, swap, aside, weight) == is_rival(contest, all - 1 - swap, aside, weight)
   } by {
@@ -238,7 +219,6 @@ proof fn half_the_swaps_are_enough(contest: Contest, aside: [Stretch], weight: I
   }
 
   both_ends_count_alike(all, all / 2, swap => is_rival(contest, swap, aside, weight))
-  range_list_join(0, all / 2, all)
 }
 
 proof fn both_ends_count_alike(all: Int, first: Int, f: fn(Int) -> Bool) {
@@ -249,7 +229,6 @@ proof fn both_ends_count_alike(all: Int, first: Int, f: fn(Int) -> Bool) {
 
   if first == 0 { return }
   both_ends_count_alike(all, first - 1, f)
-  range_list_join(all - first, all - first + 1, all)
 }
 
 // ## Swaps as the real tastings
@@ -258,8 +237,6 @@ pub proof fn the_real_tastings_are_a_rival(contest: Contest, stretch: Stretch) {
   require stretch.is_real(contest)
 
   claim is_rival(contest, no_swap, [], stretch.weight)
-
-  prove has_stretch(leads(contest, no_swap, [], stretch.span.sensation), stretch.weight)
 }
 
 // Whichever swap is taken as real, the swaps are the same ones in another order.
@@ -282,9 +259,7 @@ pub proof fn a_swap_keeps_the_rivals(
     rivals_combine(swapped, real, first, Swap(swap), aside, weight)
   }
 
-  prove every swap in 0..all { 0 <= (first ^ swap) < all } by {
-    combining_twice_undoes(real.groups.size, first, Swap(swap))
-  }
+  prove every swap in 0..all { 0 <= (first ^ swap) < all }
 
   combining_keeps_a_count(real.groups.size, first, all, swap => is_rival(real, swap, aside, weight))
   rivals_combine(swapped, real, first, no_swap, aside, weight)
@@ -333,9 +308,7 @@ proof fn combining_keeps_a_count(groups: Int, first: Swap, done: Int, f: fn(Int)
   combining_keeps_a_count(groups, first, done - 1, f)
   at = first ^ (done - 1)
   combining_twice_undoes(groups, first, Swap(done - 1))
-  prove every i in 0..all { i == at or (first ^ i) != done - 1 } by {
-    combining_twice_undoes(groups, first, Swap(i))
-  }
+  prove every i in 0..all { i == at or (first ^ i) != done - 1 }
 
   count_differs_at(
     range_list(0, all),
@@ -352,11 +325,13 @@ pub proof fn an_exchange_keeps_the_stretches(one: Contest, other: Contest) {
 
   (ours, theirs) = (find(one), find(other))
   prove every stretch in ours { theirs.has(stretch) } by {
+    // It's real in the other contest too, so it's found there.
     an_exchange_keeps_one(one, other, stretch)
     a_real_stretch_is_found(other, theirs, stretch)
   }
 
   prove every stretch in theirs { ours.has(stretch) } by {
+    // The same goes the other way.
     an_exchange_keeps_one(one, other, stretch)
     a_real_stretch_is_found(one, ours, stretch)
   }
@@ -378,8 +353,6 @@ proof fn an_exchange_keeps_one(one: Contest, other: Contest, stretch: Stretch) {
 
   (ours, theirs) = (leads(one, no_swap, [], sensation), leads(other, no_swap, [], sensation))
   a_mirror_has_the_same_runs(ours, theirs, start, end)
-  a_mirror_has_the_same_runs(ours, theirs, start - 1, end)
-  a_mirror_has_the_same_runs(ours, theirs, start, end + 1)
 }
 
 proof fn a_real_stretch_is_found(contest: Contest, found: [Stretch], stretch: Stretch) {

@@ -17,10 +17,6 @@ proof fn the_heaviest_pass(
 
   claim every i in 0..found.size { are_rare_from(i, contest, found, recipes) == (i >= first) }
   claim first == found.size or is_rare(contest, [], found[found.size - 1].weight, recipes)
-
-  prove every i in first..found.size { is_rare(contest, found[i + 1..], found[i].weight, recipes) }
-  prove first == 0 or not is_rare(contest, found[first..], found[first - 1].weight, recipes)
-  prove found[found.size..] == []
 }
 
 // A verdict of `different` has a stretch that's rare before anything is set aside.
@@ -91,20 +87,12 @@ proof fn all_rival_the_lightest(
   claim 100 * judgments.count(judgment => judgment.verdict is :different) * recipes
     < 5 * judgments.size
 
-  if done == judgments.size {
-    prove range_list(0, done).count(swap => judgments[swap].verdict is :different)
-      <= rivals(real, [], weight)
-    prove judgments.count(judgment => judgment.verdict is :different) <= rivals(real, [], weight)
-    return
-  }
+  if done == judgments.size { return }
 
   next = judgments[done].listed.first_where(
     each => is_rival(real, done, [], each.weight) and is_rare(real, [], each.weight, recipes)
   )
   lightest = if next is some(stretch) { min(weight, stretch.weight) } else { weight }
-  prove every swap in 0..=done {
-    judgments[swap].verdict is not :different or is_rival(real, swap, [], lightest)
-  }
 
   all_rival_the_lightest(real, recipes, judgments, done + 1, lightest)
 }
