@@ -1,11 +1,11 @@
 # Notes
 
 ## Open questions
-None.
+**Should a `TIMING` average count each taster once, or each tasting once?** Its ticket takes the figures "over the recipe's saved tastings", but a plain average of those would break rule 2, and SPEC.md's "repeat tastings give nobody extra weight". So each taster counts once. The two only differ when some people tasted the recipe more often than others, which none of the ticket's cases has. If one taster takes 10 seconds twice and another takes 40 once, the average is 25.00, where a plain one would be 20.00. To have the plain one, rule 2 needs an exception.
 
 ## Rules that must always hold
 1. A taster has at most one dominant sensation at any moment, and it's the one that they pressed last.
-2. Tasting a recipe again gives nobody extra weight.
+2. Tasting a recipe again gives nobody extra weight. So a timing's average is the average of the tasters' own averages.
 3. A sensation is reported only when it clears the chance threshold. In a verdict, that's among the tasters who tasted both recipes.
 4. Until a session closes, nobody, not even the leader who gave them, learns its recipes' names from the server, or which of its codes share a recipe.
 5. A tasting that the server has confirmed is never lost or counted twice, and one that was cut short is never counted. Only `DISCARD` removes a tasting, and just the one that it names.
@@ -13,6 +13,8 @@ None.
 7. A booth can't do what only the panel leader may, and a stranger can't do anything.
 8. Luck alone rarely gets `different`: whatever was pressed, under 5% of the swaps would get it, had they been the real tastings.
 9. In a `VERDICT` with one recipe named, exchanging it with the control changes only the name on the verdict's line.
+10. In a timing, an average is never below its shortest, or above its longest.
+11. If every press and stop comes one second later, each of a timing's wait figures is one second longer, and its mouthful figures are the same.
 
 ## Other rules
 - Of two presses in the same millisecond, the second counts.
@@ -33,5 +35,5 @@ These are limits that the owner has accepted:
 - `COMPARE` needs no least number of tasters. One taster of a recipe against 17 who agree on the other is enough for a difference.
 - No report lists a gap in a sensation that clears chance in neither recipe. So with 8 sensations, 13 of 75 tasters against none of 75 isn't listed.
 - `SEQUENCE`, `SHARES` and `COMPARE` don't allow for making their tests many times. In 200 sessions of 12 tasters pressing 8 buttons at random, six times a mouthful, `SEQUENCE` listed something in 79% and `COMPARE` in 54%. With 30 tasters it was 99% and 80%, and half of the sequences had a stretch of 10 moments or more.
-- A mouthful begins at its first press. The wait before that is saved, but isn't counted. So a sensation that arrives at once in one recipe, and after 18 of 20 seconds in another, is no difference if nothing was pressed before it.
+- A mouthful begins at its first press. Only `TIMING` shows the wait before that, and it tests nothing. So a sensation that arrives at once in one recipe, and after 18 of 20 seconds in another, is no difference to `COMPARE` or `VERDICT` if nothing was pressed before it.
 - A tasting has no id beyond its session, taster and code, so a repeated request can't be told from a new one. README.md says what that means for `DISCARD`.
