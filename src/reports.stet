@@ -5,6 +5,7 @@ import ./gathering
 import ./profiles { Profile }
 import ./protocol { Report }
 import ./rejection { Rejection }
+import ./rounding { rounded }
 import ./sessions { Session }
 import ./spans { Span }
 import ./state { Panel, State }
@@ -280,15 +281,6 @@ fn lead_text(contest: Contest, stretch: Stretch) -> Text {
   moments = stretch.span.end - stretch.span.start
   tenths = rounded(1_000 * stretch.weight, moments * contest.tasters * one_vote)
   "{tenths / 10}.{tenths % 10}"
-}
-
-fn rounded(dividend: Int, divisor: Int) -> Int {
-  require dividend >= 0 and divisor > 0
-
-  // It's the nearest whole number, and halves round up.
-  claim -divisor < 2 * (result * divisor - dividend) <= divisor
-
-  (2 * dividend + divisor) / (2 * divisor)
 }
 
 // ## Shares
