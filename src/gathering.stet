@@ -1,5 +1,5 @@
-// Gathers a recipe's saved tastings, taster by taster, into its tally, or two recipes' into a
-// contest.
+// Gathers a recipe's saved tastings, taster by taster, into its tally or its times, or two recipes'
+// into a contest.
 import ./contests { Contest, Group, max_groups }
 import ./state { Panel }
 import ./tallies { one_vote, Tally }
@@ -7,6 +7,7 @@ import ./tastings { Tasting }
 import ./terms {
   Code, max_sensations, moment_count, MomentIndex, Name, SensationCount, SensationIndex,
 }
+import ./timings { length_of, Lengths, Phase }
 
 part proofs/gathering
 
@@ -82,6 +83,13 @@ fn repeats_of(panel: Panel, codes: [Code], taster: Name) -> List<Tasting> {
   }
 
   codes.filter_map(code => panel.tasting(taster, code))
+}
+
+// Returns an item for each of these tasters who tasted the recipe.
+pub fn lengths(panel: Panel, tasters: [Name], codes: [Code], phase: Phase) -> List<Lengths> {
+  tasters
+    .filter(taster => has_tasted(panel, codes, taster))
+    .map(taster => Lengths(repeats_of(panel, codes, taster).map(each => length_of(each, phase))))
 }
 
 pub spec fn are_dealt(

@@ -92,6 +92,7 @@ test "a booth can't use the leader's commands" {
       "SHARES crisps classic",
       "COMPARE crisps classic light",
       "VERDICT crisps classic light",
+      "TIMING crisps classic",
     )
     expect send("booth", request) == "ERR denied"
   })
@@ -471,14 +472,18 @@ const bitter = "PRESS 0 crunchy\nPRESS 5000 bitter"
 
 fn taster_name(number: Int) -> Text { "t{number.zero_pad(2)}" }
 
-// Runs a session up to its close. Each row has a code, the first and last of the tasters who taste
-// it, and their presses.
-fn run_session(session: Str, samples: Str, tasters: Size, rows: [(Int, Int, Int, Str)]) {
+fn open_session(session: Str, samples: Str, tasters: Size) {
   sign_in_leader("leader")
   sign_in_booth("booth")
   names = List.filled_by(tasters, i => taster_name(i + 1)).join(",")
   expect send("leader", "OPEN {session} crunchy,sweet,bitter,salty {samples}") == "OK"
   expect send("leader", "ENROLL {session} {names}") == "OK"
+}
+
+// Runs a session up to its close. Each row has a code, the first and last of the tasters who taste
+// it, and their presses.
+fn run_session(session: Str, samples: Str, tasters: Size, rows: [(Int, Int, Int, Str)]) {
+  open_session(session, samples, tasters)
   for (code, first, last, presses) in rows {
     for number in first..=last {
       replies = send("booth", "START {session} {taster_name(number)} {code}\n{presses}\nSTOP 10000")
@@ -632,6 +637,153 @@ test "a verdict has a comparison's refusals first, then too many recipes, and th
   })
 }
 
+// ## Timings
+
+// Each row has a taster, a code, and the times of the one press and of the stop.
+fn chew(session: Str, rows: [(Int, Int, Int, Int)]) {
+  for (number, code, pressed, stopped) in rows {
+    serving = "{session} {taster_name(number)} {code}"
+    replies = send("booth", "START {serving}\nPRESS {pressed} crunchy\nSTOP {stopped}")
+    expect replies.ends_with("OK")
+  }
+}
+
+fn close_and_time(session: Str, recipe: Str) -> Text {
+  expect send("leader", "CLOSE {session}") == "OK"
+  send("leader", "TIMING {session} {recipe}")
+}
+
+fn run_toffee() {
+  open_session("toffee", "100=soft,200=hard,300=spare", 7)
+  for number in 1..=6 {
+    for (code, lines) in [
+      (100, "PRESS 500 crunchy\nPRESS 5500 sweet\nSTOP 10500"),
+      (200, "PRESS 4000 crunchy\nPRESS 19000 sweet\nSTOP 34000"),
+    ] {
+      expect send("booth", "START toffee {taster_name(number)} {code}\n{lines}").ends_with("OK")
+    }
+  }
+
+  expect send("leader", "CLOSE toffee") == "OK"
+}
+
+test "a timing tells a soft toffee from a hard one, which a verdict can't, and after a restart" {
+  with_server(() => {
+    run_toffee()
+    expect send("leader", "VERDICT toffee soft hard")
+      == "OK 1\nhard unclear tasters=6 threshold=4 p=1.0000"
+    soft = """
+      OK 2 tasters=6 tastings=6
+      wait average=0.50 shortest=0.50 longest=0.50
+      mouthful average=10.00 shortest=10.00 longest=10.00
+      """
+    expect send("leader", "TIMING toffee soft") == soft
+    expect send("leader", "TIMING toffee hard") == """
+      OK 2 tasters=6 tastings=6
+      wait average=4.00 shortest=4.00 longest=4.00
+      mouthful average=30.00 shortest=30.00 longest=30.00
+      """
+    expect send("leader", "TIMING toffee spare") == "OK 0 tasters=0 tastings=0"
+
+    power_loss()
+    start([])
+    sign_in_leader("after")
+    expect send("after", "TIMING toffee soft") == soft
+  })
+}
+
+test "a timing gives the average and the extremes, and a later start only lengthens the wait" {
+  (delay, wait_line) = each(
+    (0, "wait average=1.67 shortest=0.00 longest=4.00"),
+    (1_000, "wait average=2.67 shortest=1.00 longest=5.00"),
+  )
+  with_server(() => {
+    open_session("spread", "100=std", 3)
+    for seat, (pressed, stopped) in [(0, 8_000), (1_000, 21_000), (4_000, 13_000)] {
+      chew("spread", [(seat + 1, 100, pressed + delay, stopped + delay)])
+    }
+
+    expect close_and_time("spread", "std") == """
+      OK 2 tasters=3 tastings=3
+      {wait_line}
+      mouthful average=12.33 shortest=8.00 longest=20.00
+      """
+  })
+}
+
+test "a timing covers all of a recipe's codes" {
+  with_server(() => {
+    open_session("twice", "100=std,101=std", 2)
+    chew("twice", [(1, 100, 1_000, 11_000), (1, 101, 2_000, 14_000)])
+    chew("twice", [(2, 100, 500, 20_500), (2, 101, 1_500, 19_500)])
+    expect close_and_time("twice", "std") == """
+      OK 2 tasters=2 tastings=4
+      wait average=1.25 shortest=0.50 longest=2.00
+      mouthful average=15.00 shortest=10.00 longest=20.00
+      """
+  })
+}
+
+test "a keen taster can't pull a timing's averages their way by tasting again" {
+  with_server(() => {
+    open_session("keen", "100=std,101=std", 2)
+    chew("keen", [(1, 100, 1_000, 11_000), (1, 101, 1_000, 11_000), (2, 101, 4_000, 44_000)])
+    expect close_and_time("keen", "std") == """
+      OK 2 tasters=2 tastings=3
+      wait average=2.50 shortest=1.00 longest=4.00
+      mouthful average=25.00 shortest=10.00 longest=40.00
+      """
+  })
+}
+
+test "a timing is rounded only to print, from a millisecond up to an hour" {
+  with_server(() => {
+    open_session("edges", "100=std", 2)
+    chew("edges", [(1, 100, 1_004, 1_005), (2, 100, 1_005, 3_600_000)])
+    expect close_and_time("edges", "std") == """
+      OK 2 tasters=2 tastings=2
+      wait average=1.00 shortest=1.00 longest=1.01
+      mouthful average=1799.50 shortest=0.00 longest=3599.00
+      """
+  })
+}
+
+test "a timing leaves out a tasting that was discarded or never stopped" {
+  with_server(() => {
+    open_session("redone", "100=std", 2)
+    chew("redone", [(1, 100, 9_000, 600_000)])
+    expect send("leader", "DISCARD redone t01 100") == "OK"
+    chew("redone", [(1, 100, 700, 15_700)])
+    expect send("booth", "START redone t02 100\nPRESS 100 crunchy").ends_with("OK")
+    expect close_and_time("redone", "std") == """
+      OK 2 tasters=1 tastings=1
+      wait average=0.70 shortest=0.70 longest=0.70
+      mouthful average=15.00 shortest=15.00 longest=15.00
+      """
+  })
+}
+
+test "a timing has a sequence's refusals, in the same order" {
+  with_server(() => {
+    run_toffee()
+    expect send("leader", "OPEN live crunchy,sweet,bitter,salty 100=std,200=new") == "OK"
+    for (request, reason) in [
+      ("toffee nope", "no_such_recipe"),
+      ("nope soft", "no_such_session"),
+      ("nope nope", "no_such_session"),
+      ("toffee", "bad_argument"),
+      ("toffee soft hard", "bad_argument"),
+      ("nope Soft", "bad_argument"),
+      ("live std", "session_open"),
+      ("live nope", "session_open"),
+    ] {
+      expect send("leader", "TIMING {request}\nSEQUENCE {request}") == "ERR {reason}\nERR {reason}"
+    }
+
+    expect send("booth", "TIMING toffee soft") == "ERR denied"
+  })
+}
+
 // ## A model that doesn't know the recipes
 
 type Taster = ann | bo
@@ -694,6 +846,7 @@ fn Model.act(edit self, action: Action) {
       "SHARES crisps {one.name}",
       "COMPARE crisps {one.name} {other.name}",
       "VERDICT crisps {one.name} {other.name}",
+      "TIMING crisps {one.name}",
     ] {
       expect send("leader", request) == "ERR session_open"
       expect send("booth", request) == "ERR denied"

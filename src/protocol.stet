@@ -25,6 +25,7 @@ pub type Report =
   | shares(recipe: Name)
   | compare(first: Name, second: Name)
   | verdict(control: Name, recipes: List<Name>)
+  | timing(recipe: Name)
 
 pub type BoothRequest = start(Serving) | press(at: Elapsed, sensation: Name) | stop(at: Elapsed)
 
@@ -42,7 +43,7 @@ pub fn parse(line: [u8]) -> Request {
   words = text.words().list()
   match words.first() else "" {
     "OPEN" | "ENROLL" | "PROGRESS" | "DISCARD" | "CLOSE" | "SESSIONS" | "RECIPES" | "SEQUENCE"
-      | "SHARES" | "COMPARE" | "VERDICT" => :leader(parse_for_leader(words))
+      | "SHARES" | "COMPARE" | "VERDICT" | "TIMING" => :leader(parse_for_leader(words))
     "START" | "PRESS" | "STOP" => :booth(parse_for_booth(words))
     else => fail Rejection.unknown_command
   }
@@ -72,6 +73,7 @@ fn parse_for_leader(words: [Str]) -> LeaderRequest {
       :query(:report(parse_name(session), :compare(parse_name(first), parse_name(second))))
     ["VERDICT", session, control, recipes] =>
       :query(:report(parse_name(session), :verdict(parse_name(control), parse_names(recipes))))
+    ["TIMING", session, recipe] => :query(:report(parse_name(session), :timing(parse_name(recipe))))
     else => fail Rejection.bad_argument
   }
 }

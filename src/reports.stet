@@ -12,6 +12,7 @@ import ./state { Panel, State }
 import ./stretches { Stretch }
 import ./tallies { one_vote }
 import ./terms { moment_count, MomentIndex, Name, SensationIndex }
+import ./timings { Figures, Phase }
 import ./verdicts { Judgment, RecipeCount }
 
 // Returns the reply.
@@ -37,6 +38,7 @@ pub fn write(state: State, session: Name, report: Report) -> Text {
       :verdict(control, recipes) => result == protocol.listing(
         verdict_lines(state.panel(session), state.session(session), control, recipes)
       )
+      :timing(recipe) => result == timing(state.panel(session), state.session(session), recipe)
     }
   }
 
@@ -58,6 +60,7 @@ pub fn write(state: State, session: Name, report: Report) -> Text {
     :verdict(control, recipes) => protocol.listing(
       verdict_lines(state.panel(session), state.session(session), control, recipes)
     )
+    :timing(recipe) => timing(state.panel(session), state.session(session), recipe)
   }
 }
 
@@ -282,6 +285,30 @@ fn lead_text(contest: Contest, stretch: Stretch) -> Text {
   tenths = rounded(1_000 * stretch.weight, moments * contest.tasters * one_vote)
   "{tenths / 10}.{tenths % 10}"
 }
+
+// ## Timings
+
+fn timing(panel: Panel, plan: Session, recipe: Name) -> Text {
+  codes = plan.codes_of(recipe)
+  if codes.is_empty() { fail Rejection.no_such_recipe }
+
+  waits = gathering.lengths(panel, panel.tasters(), codes, :wait)
+  mouthfuls = gathering.lengths(panel, panel.tasters(), codes, :mouthful)
+  lines: List<Text> = if waits.is_empty() {
+    []
+  } else {
+    [phase_line(:wait, timings.figures(waits)), phase_line(:mouthful, timings.figures(mouthfuls))]
+  }
+
+  protocol.listing(lines, " tasters={waits.size} tastings={waits.sum(lengths => lengths.size)}")
+}
+
+fn phase_line(phase: Phase, figures: Figures) -> Text {
+  extremes = "shortest={seconds(figures.shortest)} longest={seconds(figures.longest)}"
+  "{phase.name} average={seconds(figures.average)} {extremes}"
+}
+
+fn seconds(hundredths: Int) -> Text { "{hundredths / 100}.{(hundredths % 100).zero_pad(2)}" }
 
 // ## Shares
 
