@@ -1,7 +1,7 @@
 #!/usr/bin/env python3
 """Times a VERDICT on 10 recipes, 500 tasters and 20 sensations, in which every sensation at every
-moment is a stretch of its own, while a booth goes on saving tastings. slow/ runs it with the most
-repeats and presses too."""
+moment is a stretch of its own, while a booth goes on saving tastings. It then times a TIMING of the
+same session. slow/ runs it with the most repeats and presses too."""
 import sys
 import time
 from concurrent.futures import ThreadPoolExecutor
@@ -59,6 +59,13 @@ def main():
         print(f"the verdict took {seconds:.1f} s, and the slowest of {len(waits)} tastings {max(waits):.3f} s")
         assert lines == ["OK 20010"] + [line for recipe in RECIPES for line in expected_lines(recipe)]
         assert seconds < 10 and max(waits) < seconds / 2
+
+        lines, seconds = timed(leader.read_listing, "TIMING largest control")
+        print(f"the timing took {seconds:.2f} s")
+        mouthful = f"{PRESSES / 1000:.2f}"
+        assert lines == [f"OK 2 tasters=500 tastings={500 * REPEATS}",
+                         "wait average=0.00 shortest=0.00 longest=0.00",
+                         f"mouthful average={mouthful} shortest={mouthful} longest={mouthful}"]
     finally:
         server.kill()
 

@@ -11,6 +11,7 @@ from concurrent.futures import ThreadPoolExecutor
 from fractions import Fraction
 from functools import cache
 from itertools import groupby
+from statistics import mean
 
 PORT = int(os.environ["PORT"])
 TOKENS = {"leader": secrets.token_hex(16), "booth": secrets.token_hex(16)}
@@ -100,12 +101,23 @@ def expected_reports(session, sensations, first, second):
         reports[f"SEQUENCE {session} {recipe.name}"] = listing(sequence, recipe)
         shares = [recipe.shares(moment) for moment in range(100)]
         reports[f"SHARES {session} {recipe.name}"] = listing(shares, recipe)
+        reports[f"TIMING {session} {recipe.name}"] = expected_timing(recipe)
     return reports
 
 
 def rounded(number, places):
     units = math.floor(number * 10**places + Fraction(1, 2))
     return f"{units // 10**places}.{units % 10**places:0{places}}"
+
+
+def expected_timing(recipe):
+    phases = {"wait": lambda presses, stop: presses[0][0], "mouthful": lambda presses, stop: stop - presses[0][0]}
+    lines = []
+    for phase, length in phases.items() if recipe.tasters else []:
+        seconds = [[Fraction(length(*each), 1000) for each in repeats] for repeats in recipe.tastings.values()]
+        figures = {"average": mean(map(mean, seconds)), "shortest": min(map(min, seconds)), "longest": max(map(max, seconds))}
+        lines.append(phase + "".join(f" {name}={rounded(figure, 2)}" for name, figure in figures.items()))
+    return [f"OK {len(lines)} tasters={recipe.tasters} tastings={sum(map(len, recipe.tastings.values()))}"] + lines
 
 
 def expected_verdict(sensations, control, recipe):
