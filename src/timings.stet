@@ -4,9 +4,16 @@ import ./tallies { one_vote }
 import ./tastings { Tasting }
 import ./terms { Elapsed, max_repeats }
 
+part proofs/timings
+
 pub type Phase = wait | mouthful
 
 pub fn length_of(tasting: Tasting, phase: Phase) -> Elapsed {
+  // The wait ends at the earliest press, and the mouthful is the rest of the tasting.
+  spec boundary = if phase is :wait { result } else { tasting.stopped_at - result }
+  claim any press in tasting.presses { press.at == boundary }
+  claim every press in tasting.presses { press.at >= boundary }
+
   first_press = tasting.presses[0].at
   match phase {
     :wait => first_press
@@ -22,14 +29,47 @@ pub data Figures { average: Int, shortest: Int, longest: Int }
 
 const ms_per_hundredth = 10
 
-// Each taster counts once in the average, however often they tasted.
+// The nearest hundredth of a second to this many milliseconds over the divisor. Halves round up.
+spec fn hundredths(ms: Int, divisor: Int) -> Int {
+  if divisor > 0 { (ms + 5 * divisor) / (10 * divisor) } else { 0 }
+}
+
+// A taster's average, multiplied by one_vote.
+spec fn scaled_average(lengths: Lengths) -> Int {
+  claim result * lengths.size == lengths.sum() * one_vote
+
+  lengths.sum() * one_vote / lengths.size
+}
+
+spec fn average_of(by_taster: [Lengths]) -> Int {
+  hundredths(by_taster.sum(lengths => scaled_average(lengths)), by_taster.size * one_vote)
+}
+
 pub fn figures(by_taster: [Lengths]) -> Figures {
   require not by_taster.is_empty()
+
+  // **No extra weight.** Each taster counts once in the average, however often they tasted.
+  claim result.average == average_of(by_taster)
+
+  claim every lengths in by_taster {
+    every length in lengths { result.shortest <= hundredths(length, 1) <= result.longest }
+  }
+
+  claim any lengths in by_taster {
+    any length in lengths { hundredths(length, 1) == result.shortest }
+  }
+
+  claim any lengths in by_taster {
+    any length in lengths { hundredths(length, 1) == result.longest }
+  }
+
+  claim result.shortest <= result.average <= result.longest
 
   all = by_taster.flat_map(lengths => lengths)
   shortest = all.min() else panic("there's a tasting")
   longest = all.max() else panic("there's a tasting")
   total = by_taster.sum(lengths => own_average(lengths))
+  proof average_is_between(by_taster, shortest, longest)
   Figures {
     average: rounded(total, by_taster.size * one_vote * ms_per_hundredth),
     shortest: rounded(shortest, ms_per_hundredth),
@@ -38,4 +78,48 @@ pub fn figures(by_taster: [Lengths]) -> Figures {
 }
 
 // It's multiplied by one_vote, so that nothing is rounded.
-fn own_average(lengths: Lengths) -> Int { lengths.sum() * (one_vote / lengths.size) }
+fn own_average(lengths: Lengths) -> Int {
+  claim result == scaled_average(lengths)
+
+  lengths.sum() * (one_vote / lengths.size)
+}
+
+// A taster who tastes again, and takes their own average time, doesn't move the recipe's average.
+pub proof fn tasting_again_adds_no_weight(
+  before: [Lengths],
+  after: [Lengths],
+  keen: Size,
+  again: Elapsed,
+) {
+  require keen < before.size and after.size == before.size
+  require every i, lengths in before {
+    after[i] == if i == keen { lengths + [again] } else { lengths }
+  }
+
+  require again * before[keen].size == before[keen].sum()
+
+  claim figures(after).average == figures(before).average
+
+  prove after[keen].sum() == again * after[keen].size
+
+  steady_average(before[keen], again)
+  steady_average(after[keen], again)
+  sums_move(before, after, lengths => scaled_average(lengths), 0)
+}
+
+pub spec fn are_longer_by(later: [Lengths], earlier: [Lengths], seconds: Int) -> Bool {
+  later.size == earlier.size and every i, lengths in earlier {
+    later[i].size == lengths.size
+      and every j, length in lengths { later[i][j] == length + 1_000 * seconds }
+  }
+}
+
+pub proof fn figures_move_together(earlier: [Lengths], later: [Lengths], seconds: Size) {
+  require not earlier.is_empty() and are_longer_by(later, earlier, seconds)
+
+  claim figures(later).average == figures(earlier).average + 100 * seconds
+  claim figures(later).shortest == figures(earlier).shortest + 100 * seconds
+  claim figures(later).longest == figures(earlier).longest + 100 * seconds
+
+  average_moves(earlier, later, seconds)
+}
