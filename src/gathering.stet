@@ -5,7 +5,7 @@ import ./state { Panel }
 import ./tallies { one_vote, Tally }
 import ./tastings { Tasting }
 import ./terms {
-  Code, max_sensations, moment_count, MomentIndex, Name, SensationCount, SensationIndex,
+  Code, Elapsed, max_sensations, moment_count, MomentIndex, Name, SensationCount, SensationIndex,
 }
 import ./timings { length_of, Lengths, Phase }
 
@@ -74,6 +74,7 @@ pub fn tally(panel: Panel, tasters: [Name], codes: [Code]) -> Tally {
 }
 
 fn repeats_of(panel: Panel, codes: [Code], taster: Name) -> List<Tasting> {
+  claim result == codes.filter_map(code => panel.saved(taster, code))
   claim result.size == times_tasted(panel, codes, taster)
   claim every moment in 0..moment_count {
     every sensation in 0..max_sensations {
@@ -85,11 +86,80 @@ fn repeats_of(panel: Panel, codes: [Code], taster: Name) -> List<Tasting> {
   codes.filter_map(code => panel.tasting(taster, code))
 }
 
-// Returns an item for each of these tasters who tasted the recipe.
-pub fn lengths(panel: Panel, tasters: [Name], codes: [Code], phase: Phase) -> List<Lengths> {
-  tasters
+spec fn saved_lengths(panel: Panel, codes: [Code], taster: Name, phase: Phase) -> [Elapsed] {
+  codes.filter_map(code => panel.saved(taster, code)).map(tasting => length_of(tasting, phase))
+}
+
+pub fn lengths(panel: Panel, codes: [Code], phase: Phase) -> List<Lengths> {
+  // Each taster of the recipe comes once, with each of their saved tastings of it.
+  spec counted = panel.tasters().filter(taster => times_tasted(panel, codes, taster) > 0)
+  claim result.size == counted.size and every i, taster in counted {
+    result[i] == saved_lengths(panel, codes, taster, phase)
+      and result[i].size == times_tasted(panel, codes, taster)
+  }
+
+  panel.tasters()
     .filter(taster => has_tasted(panel, codes, taster))
     .map(taster => Lengths(repeats_of(panel, codes, taster).map(each => length_of(each, phase))))
+}
+
+// Whether the two have the same tasters and tastings, but every press and stop is a second later.
+pub spec fn is_a_second_later(late: Panel, early: Panel) -> Bool {
+  late.tasters() == early.tasters() and every taster: Name {
+    every code: Code {
+      match (late.saved(taster, code), early.saved(taster, code)) {
+        (some(now), some(was)) => now.stopped_at == was.stopped_at + 1_000
+          and now.presses.size == was.presses.size
+          and every i, press in was.presses { now.presses[i].at == press.at + 1_000 }
+        (now, was) => now is none and was is none
+      }
+    }
+  }
+}
+
+// Each wait figure is then a second longer, and the mouthful figures are the same.
+pub proof fn a_delay_only_lengthens_the_wait(
+  early: Panel,
+  late: Panel,
+  codes: [Code],
+  phase: Phase,
+) {
+  require is_a_second_later(late, early)
+
+  spec gain = if phase is :wait { 100 } else { 0 }
+  claim if lengths(early, codes, phase) returns before {
+    if lengths(late, codes, phase) returns after {
+      after.size == before.size
+        and if not before.is_empty() {
+          (was, now) = (timings.figures(before), timings.figures(after))
+          now.average == was.average + gain
+            and now.shortest == was.shortest + gain
+            and now.longest == was.longest + gain
+        }
+    }
+  }
+
+  seconds = if phase is :wait { 1 } else { 0 }
+  prove every taster in early.tasters() {
+    times_tasted(late, codes, taster) == times_tasted(early, codes, taster)
+  }
+
+  prove every taster in early.tasters() {
+    timings.is_longer_by(
+      saved_lengths(late, codes, taster, phase),
+      saved_lengths(early, codes, taster, phase),
+      seconds,
+    )
+  } by {
+    own_lengths_move(early, late, codes, taster, phase)
+  }
+
+  if lengths(early, codes, phase) returns before {
+    if lengths(late, codes, phase) returns after {
+      prove timings.are_longer_by(after, before, seconds)
+      if not before.is_empty() { timings.figures_move_together(before, after, seconds) }
+    }
+  }
 }
 
 pub spec fn are_dealt(

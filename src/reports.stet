@@ -12,7 +12,7 @@ import ./state { Panel, State }
 import ./stretches { Stretch }
 import ./tallies { one_vote }
 import ./terms { moment_count, MomentIndex, Name, SensationIndex }
-import ./timings { Figures, Phase }
+import ./timings { Figures, Lengths }
 import ./verdicts { Judgment, RecipeCount }
 
 // Returns the reply.
@@ -289,23 +289,54 @@ fn lead_text(contest: Contest, stretch: Stretch) -> Text {
 // ## Timings
 
 fn timing(panel: Panel, plan: Session, recipe: Name) -> Text {
-  codes = plan.codes_of(recipe)
-  if codes.is_empty() { fail Rejection.no_such_recipe }
-
-  waits = gathering.lengths(panel, panel.tasters(), codes, :wait)
-  mouthfuls = gathering.lengths(panel, panel.tasters(), codes, :mouthful)
-  lines: List<Text> = if waits.is_empty() {
-    []
+  claim if not plan.is_closed {
+    fails Rejection.session_open
+  } else if plan.codes_of(recipe).is_empty() {
+    fails Rejection.no_such_recipe
   } else {
-    [phase_line(:wait, timings.figures(waits)), phase_line(:mouthful, timings.figures(mouthfuls))]
+    succeeds
   }
 
-  protocol.listing(lines, " tasters={waits.size} tastings={waits.sum(lengths => lengths.size)}")
+  claim if succeeds {
+    waits = gathering.lengths(panel, plan.codes_of(recipe), :wait)
+    mouthfuls = gathering.lengths(panel, plan.codes_of(recipe), :mouthful)
+    result == protocol.listing(timing_lines(waits, mouthfuls), timing_counts(waits))
+  }
+
+  codes = plan.codes_of(recipe)
+  if codes.is_empty() { fail Rejection.no_such_recipe }
+  waits = gathering.lengths(panel, codes, :wait)
+  mouthfuls = gathering.lengths(panel, codes, :mouthful)
+  protocol.listing(timing_lines(waits, mouthfuls), timing_counts(waits))
 }
 
-fn phase_line(phase: Phase, figures: Figures) -> Text {
+fn timing_counts(by_taster: [Lengths]) -> Text {
+  spec tastings = by_taster.sum(lengths => lengths.size)
+  claim result
+    == " tasters=" + signed_decimal(by_taster.size) + " tastings=" + signed_decimal(tastings)
+
+  " tasters={by_taster.size} tastings={by_taster.sum(lengths => lengths.size)}"
+}
+
+fn timing_lines(waits: [Lengths], mouthfuls: [Lengths]) -> List<Text> {
+  claim if waits.is_empty() {
+    result.is_empty()
+  } else {
+    result.size == 2
+      and result[0] == "wait " + figures_text(timings.figures(waits))
+      and result[1] == "mouthful " + figures_text(timings.figures(mouthfuls))
+  }
+
+  if waits.is_empty() { return [] }
+  [
+    "wait {figures_text(timings.figures(waits))}",
+    "mouthful {figures_text(timings.figures(mouthfuls))}",
+  ]
+}
+
+fn figures_text(figures: Figures) -> Text {
   extremes = "shortest={seconds(figures.shortest)} longest={seconds(figures.longest)}"
-  "{phase.name} average={seconds(figures.average)} {extremes}"
+  "average={seconds(figures.average)} {extremes}"
 }
 
 fn seconds(hundredths: Int) -> Text { "{hundredths / 100}.{(hundredths % 100).zero_pad(2)}" }

@@ -107,11 +107,13 @@ pub proof fn tasting_again_adds_no_weight(
   sums_move(before, after, lengths => scaled_average(lengths), 0)
 }
 
+pub spec fn is_longer_by(later: [Elapsed], earlier: [Elapsed], seconds: Int) -> Bool {
+  later.size == earlier.size and every i, length in earlier { later[i] == length + 1_000 * seconds }
+}
+
 pub spec fn are_longer_by(later: [Lengths], earlier: [Lengths], seconds: Int) -> Bool {
-  later.size == earlier.size and every i, lengths in earlier {
-    later[i].size == lengths.size
-      and every j, length in lengths { later[i][j] == length + 1_000 * seconds }
-  }
+  later.size == earlier.size
+    and every i, lengths in earlier { is_longer_by(later[i], lengths, seconds) }
 }
 
 pub proof fn figures_move_together(earlier: [Lengths], later: [Lengths], seconds: Size) {

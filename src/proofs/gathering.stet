@@ -94,3 +94,17 @@ proof fn late_groups_are_empty(group: Int, tasters: [Name]) {
 
   claim hand(group, tasters).is_empty()
 }
+
+proof fn own_lengths_move(early: Panel, late: Panel, codes: [Code], taster: Name, phase: Phase) {
+  require is_a_second_later(late, early)
+
+  claim timings.is_longer_by(
+    saved_lengths(late, codes, taster, phase),
+    saved_lengths(early, codes, taster, phase),
+    if phase is :wait { 1 } else { 0 },
+  )
+
+  if not codes.is_empty() {
+    own_lengths_move(early, late, codes[..codes.size - 1], taster, phase)
+  }
+}
