@@ -156,7 +156,6 @@ pub proof fn a_delay_only_lengthens_the_wait(
 
   if lengths(early, codes, phase) returns before {
     if lengths(late, codes, phase) returns after {
-      prove timings.are_longer_by(after, before, seconds)
       if not before.is_empty() { timings.figures_move_together(before, after, seconds) }
     }
   }

@@ -100,10 +100,7 @@ pub proof fn tasting_again_adds_no_weight(
 
   claim figures(after).average == figures(before).average
 
-  prove after[keen].sum() == again * after[keen].size
-
   steady_average(before[keen], again)
-  steady_average(after[keen], again)
   sums_move(before, after, lengths => scaled_average(lengths), 0)
 }
 

@@ -8,33 +8,7 @@ proof fn average_is_between(by_taster: [Lengths], low: Int, high: Int) {
 
   claim hundredths(low, 1) <= average_of(by_taster) <= hundredths(high, 1)
 
-  prove every lengths in by_taster {
-    low * one_vote <= scaled_average(lengths) <= high * one_vote
-  } by {
-    own_average_is_between(lengths, low, high)
-  }
-
-  sum_bounds(by_taster, lengths => scaled_average(lengths), low * one_vote, high * one_vote)
-  rounding_keeps_order(
-    by_taster.sum(lengths => scaled_average(lengths)),
-    by_taster.size * one_vote,
-    low,
-    high,
-  )
-}
-
-proof fn own_average_is_between(lengths: Lengths, low: Int, high: Int) {
-  require every length in lengths { low <= length <= high }
-
-  claim low * one_vote <= scaled_average(lengths) <= high * one_vote
-
-  prove low * lengths.size <= lengths.sum() <= high * lengths.size
-}
-
-proof fn rounding_keeps_order(ms: Int, divisor: Int, low: Int, high: Int) {
-  require divisor > 0 and low >= 0 and low * divisor <= ms <= high * divisor
-
-  claim hundredths(low, 1) <= hundredths(ms, divisor) <= hundredths(high, 1)
+  prove every lengths in by_taster { low * one_vote <= scaled_average(lengths) <= high * one_vote }
 }
 
 proof fn steady_average(lengths: Lengths, average: Int) {
@@ -66,9 +40,6 @@ proof fn own_average_moves(earlier: Lengths, later: Lengths, ms: Int) {
   require later.size == earlier.size and every i, length in earlier { later[i] == length + ms }
 
   claim scaled_average(later) == scaled_average(earlier) + ms * one_vote
-
-  sums_move(earlier, later, length => length, ms)
-  prove later.sum() == earlier.sum() + ms * earlier.size
 }
 
 proof fn rounding_keeps_seconds(ms: Int, divisor: Int, seconds: Size) {
