@@ -36,3 +36,25 @@ One more isn't in the notes. If the server was killed, and its journal is then c
 - 40 booths sending one tasting at once, a `STOP` after the close, and 20 kills and shutdowns under load. All 71,477 confirmed tastings were kept.
 - A second server on the same folder, the folder reached through a link or replaced while in use, and its files emptied, altered or removed.
 - 88,000 tastings of 1,000 presses. `VERDICT` took 1.1 s, `TIMING` 0.04 s and a restart 1.3 s, and memory peaked at 1.5 GB. Six verdicts at once took under 3 s, and a booth waited at most 17 ms.
+
+## 2027-01-08, at 485f037
+A second review, of what the first didn't cover. I found no bug. The first review's points are all still open.
+
+### Gaps that could hurt a user, for the owner to decide
+I saw each of these. None breaks a written rule.
+1. **README.md's way of turning a percent into seconds can be far out.** Its example multiplies the percent by the average mouthful, and doesn't say that this needs mouthfuls of about the same length. Twelve tasters all press crunchy at 0 and bitter at 8000. Six stop at 10000, and six at 30000. `SEQUENCE` gives `80 100 bitter` and `TIMING` gives `average=20.00`, which are both right. A leader would work out 16 seconds, though everyone pressed at 8.
+2. **`CLOSE` loses a tasting that's under way,** as NOTES.md says, and the leader gets no warning. `PROGRESS` shows someone who's chewing just as it shows someone who never came, and the session can't be reopened.
+3. **A recipe that's mistyped in `OPEN` can't be seen until the close, or ever mended.** With `100=std,101=sdt` and six tasters, `TIMING` for `std` has `tastings=6`, and no report can join the other six to them.
+4. **Names can hide even a large difference,** which is a stronger case of the first review's gap 4. Of 96 tasters who all press sweet for `std`, 32 press bitter for `new` and the rest sweet. That's `different` with `p=0.0005` if they're t01 to t32, but `unclear` with `p=0.1250` if they're every third name, as when people are numbered in turn across three sittings.
+5. **A long mouthful can lose a sensation that everyone pressed.** Twelve tasters hold bitter for the first 5 seconds of a 20-minute chew, and then sweet. `SEQUENCE` gives just `0 100 sweet`, and neither `COMPARE` nor `VERDICT` tells it from a recipe that's only sweet.
+6. **When memory is full, a report can end the connection with no `ERR`.** With `STET_MEMORY=64M`, 500 tasters, and tastings sent until `not_saved`, `VERDICT` did that, also after a restart. No data was lost. With 256M, and just as full, it answered.
+
+### What else I tried, all of it right
+- 250,000 random requests from six booths and a leader, interleaved over 56 sessions, against my own model. They had refusals, discards and closes in the middle of tastings, CRLF, and names and codes that begin alike, such as `a`, `a-`, `100`, `0100` and `1000`. `PROGRESS` matched throughout. After a kill, so did `SESSIONS` and every `RECIPES`, `SEQUENCE`, `SHARES` and `COMPARE`.
+- The chance threshold for 2 to 20 sensations, with 0 to 40, 100, 499 and 500 tasters.
+- README.md's advice to taste the recipes equally often, with the first review's random pressing, 12 tasters and 2,000 sessions each. Luck got `different` in 0.5% with three codes a recipe, in 2.5% when a fifth of those tastings were missed, and in 3.6% with one code each and three recipes named.
+- Three booths sending each tasting at once, while disk writes kept failing and recovering, or memory filled up, and then a kill. Every tasting that got `OK` or `already_tasted` was kept, and none that got only `not_saved`. No recipe's name reached the log.
+- A data folder from the first finished build, fada0df, with an open and a closed session. The reports were unchanged, and `VERDICT` and `TIMING` worked on both once closed.
+- 200 seconds of silence during a tasting, lines split across packets, and both sides of the 30-second, one-minute and 32 KB limits. I didn't wait out the two-hour one.
+- Odd tokens, and README.md's example as written. A token with a double quote stops the server from starting, with an error that names the variable.
+- A session with 200 codes, 500 tasters and the longest names. Hundreds of reports sent without waiting, a leader who never reads, and 30 who hang up during a `VERDICT`. A booth waited at most 21 ms, and memory stayed under 25 MB.
