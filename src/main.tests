@@ -585,10 +585,51 @@ test "a verdict splits a taster's vote among repeats, and leaves out one who mis
     ])
     expect send("leader", "VERDICT repeats std new") == """
       OK 3
-      new different tasters=8 threshold=5 p=0.0078
+      new different tasters=8 threshold=5 p=0.0391
       50 100 crunchy std lead=75.0
       50 100 bitter new lead=75.0
       """
+  })
+}
+
+test "a swap leaves an unpaired tasting with its recipe, whichever is the control" {
+  with_server(() => {
+    run_session("twothirds", "100=std,101=std,200=new", 6, [
+      (100, 1, 6, plain),
+      (101, 1, 6, bitter),
+      (200, 1, 6, bitter),
+    ])
+    rest = "unclear tasters=6 threshold=4 p=0.3594"
+    expect send("leader", "VERDICT twothirds std new") == "OK 1\nnew {rest}"
+    expect send("leader", "VERDICT twothirds new std") == "OK 1\nstd {rest}"
+  })
+}
+
+test "the saved tastings are paired in the order that RECIPES lists their codes" {
+  with_server(() => {
+    run_session("order", "900=std,1000=std,0100=std,200=new", 6, [
+      (900, 1, 6, plain),
+      (1000, 1, 6, bitter),
+      (200, 1, 6, bitter),
+    ])
+    expect send("leader", "VERDICT order std new")
+      == "OK 1\nnew unclear tasters=6 threshold=4 p=1.0000"
+  })
+}
+
+test "unequal repeats can show a difference with five tasters, but not with four" {
+  stretches = "50 100 crunchy std lead=100.0\n50 100 bitter new lead=100.0"
+  (session, tasters, reply) = each(
+    ("five", 5, "OK 3\nnew different tasters=5 threshold=4 p=0.0313\n{stretches}"),
+    ("four", 4, "OK 1\nnew too_few tasters=4 threshold=4 p=0.0625"),
+  )
+  with_server(() => {
+    run_session(session, "100=std,101=std,200=new", tasters, [
+      (100, 1, tasters, plain),
+      (101, 1, tasters, plain),
+      (200, 1, tasters, bitter),
+    ])
+    expect send("leader", "VERDICT {session} std new") == reply
   })
 }
 
