@@ -5,16 +5,17 @@
 
 ## Rules that must always hold
 1. A taster has at most one dominant sensation at any moment, and it's the one that they pressed last.
-2. Tasting a recipe again gives nobody extra weight. So a timing's average is the average of the tasters' own averages.
+2. Tasting a recipe again gives nobody extra weight. So a timing's average is the average of the tasters' own averages, and in each of a verdict's swaps, each taster has one vote in each recipe. A repeat may still change a p.
 3. A sensation is reported only when it clears the chance threshold. In a verdict, that's among the tasters who tasted both recipes.
 4. Until a session closes, nobody, not even the leader who gave them, learns its recipes' names from the server, or which of its codes share a recipe.
 5. A tasting that the server has confirmed is never lost or counted twice, and one that was cut short is never counted. Only `DISCARD` removes a tasting, and just the one that it names.
 6. Once a session has closed, its results never change.
 7. A booth can't do what only the panel leader may, and a stranger can't do anything.
-8. Luck alone rarely gets `different`: whatever was pressed, under 5% of the swaps would get it, had they been the real tastings.
-9. In a `VERDICT` with one recipe named, exchanging it with the control changes only the name on the verdict's line.
+8. Luck alone rarely gets `different`: however often each recipe was tasted, and whatever was pressed, under 5% of the swaps would get it, had they been the real tastings.
+9. In a `VERDICT` with one recipe named, exchanging it with the control changes only the name on the verdict's line, also with unequal repeats.
 10. In a timing, an average is never below its shortest, or above its longest.
 11. If every press and stop comes one second later, each of a timing's wait figures is one second longer, and its mouthful figures are the same.
+12. With at most 12 tasters, who each tasted both recipes equally often, a verdict is what it would be if a swap just exchanged their votes.
 
 ## Other rules
 - Of two presses in the same millisecond, the second counts.

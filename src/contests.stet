@@ -1,5 +1,5 @@
 // A recipe against the control, among the tasters who tasted both: which is ahead in each sensation
-// at each moment, and which would be if some of the tasters' votes were swapped.
+// at each moment, and which would be if some of the tasters' tastings were swapped.
 import ./chance { is_unlikely }
 import ./tallies { one_vote, Tally }
 import ./terms {
@@ -11,11 +11,34 @@ part proofs/contests
 
 pub const max_groups = 12
 
-// Tasters whose votes are swapped together.
-pub data Group { recipe: Tally, control: Tally }
+// Tasters who are swapped together, with their votes as they are and as a swap leaves them.
+pub data Group { recipe: Tally, control: Tally, swapped_recipe: Tally, swapped_control: Tally }
 
 pub spec fn Group.after(self, is_in_swap: Bool) -> Group {
-  if is_in_swap { Group { recipe: @control, control: @recipe } } else { self }
+  if not is_in_swap { return self }
+  Group {
+    recipe: @swapped_recipe,
+    control: @swapped_control,
+    swapped_recipe: @recipe,
+    swapped_control: @control,
+  }
+}
+
+// The same tasters, had the recipe been named as the control.
+pub spec fn Group.mirrored(self) -> Group {
+  Group {
+    recipe: @control,
+    control: @recipe,
+    swapped_recipe: @swapped_control,
+    swapped_control: @swapped_recipe,
+  }
+}
+
+// **No extra weight.** Swapped or not, the two recipes have a vote from as many tasters.
+pub fn Group.is_even(self) -> Bool {
+  @recipe.tasters == @control.tasters
+    and @recipe.tasters == @swapped_recipe.tasters
+    and @recipe.tasters == @swapped_control.tasters
 }
 
 // The recipe's votes, and the control's.
@@ -34,35 +57,56 @@ pub const no_swap: Swap = 0
 pub spec fn is_swapped(swap: Int, group: Int) -> Bool { group >= 0 and ((swap >> group) & 1) == 1 }
 
 // The range keeps overflow tests out of the loop over the swaps.
-type GroupLead = Int where -max_tasters * one_vote <= it <= max_tasters * one_vote
+type Gain = Int where -max_tasters * one_vote <= it <= max_tasters * one_vote
 
-// One sensation at one moment. `total` is its votes in both recipes, which no swap changes, and
-// `leads` has each group's votes for it in the recipe, less those in the control.
-data Cell { total: Int, leads: [GroupLead; max_groups] }
+// One sensation at one moment, in one recipe. `gains` has what swapping each group adds to its
+// votes, and no swap takes them above `most`.
+data Cell { votes: Int, gains: [Gain; max_groups], most: Int }
 
-fn Cell.new(groups: [Group], moment: MomentIndex, sensation: SensationIndex) -> Cell {
-  require groups.size <= max_groups
+// `weights` has each group's votes, as they are and as a swap leaves them.
+fn Cell.new(weights: [(Int, Int)]) -> Cell {
+  require weights.size <= max_groups
 
-  claim result.is_made_from(groups, moment, sensation)
+  claim result.is_made_from(weights)
 
-  var cell = Cell { total: 0, leads: [0; max_groups] }
-  for i, group in groups {
-    (ours, theirs) =
-      (group.recipe.weight(moment, sensation), group.control.weight(moment, sensation))
-    cell.total += ours + theirs
-    cell.leads[i] = ours - theirs
+  var cell = Cell { votes: 0, gains: [0; max_groups], most: 0 }
+  for i, (real, swapped) in weights {
+    cell.votes += real
+    cell.gains[i] = swapped - real
+    cell.most += max(real, swapped)
   }
 
   cell
 }
 
-fn Cell.lead(self, swap: Swap) -> Int {
-  claim result == @lead_of_first(max_groups, swap)
+fn Cell.votes_after(self, swap: Swap) -> Int {
+  claim result == @votes + @gain_of_first(max_groups, swap)
 
-  var sum = 0
-  for group in 0..max_groups { sum += @leads[group] * (1 - 2 * ((swap >> group) & 1)) }
+  var gain = 0
+  for group in 0..max_groups { gain += @gains[group] * ((swap >> group) & 1) }
 
-  sum
+  @votes + gain
+}
+
+// The recipe's cell, and the control's.
+fn cells_at(groups: [Group], moment: MomentIndex, sensation: SensationIndex) -> (Cell, Cell) {
+  require groups.size <= max_groups
+
+  claim are_made_from(result, groups, moment, sensation)
+
+  ours = groups.map(
+    group => (
+      group.recipe.weight(moment, sensation),
+      group.swapped_recipe.weight(moment, sensation),
+    )
+  )
+  theirs = groups.map(
+    group => (
+      group.control.weight(moment, sensation),
+      group.swapped_control.weight(moment, sensation),
+    )
+  )
+  (Cell(ours), Cell(theirs))
 }
 
 pub type Contest {
@@ -70,30 +114,28 @@ pub type Contest {
   pub readonly tasters: TasterCount,
   pub readonly buttons: SensationCount,
   pub readonly threshold: Int,
-  cells: List<List<Cell>>,  // By sensation, and then moment.
+  cells: List<List<(Cell, Cell)>>,  // By sensation, and then moment.
 }
-  claim @groups.size <= max_groups
-    and every group in @groups { group.recipe.tasters == group.control.tasters }
+  claim @groups.size <= max_groups and every group in @groups { group.is_even() }
   claim @tasters == @groups.sum(group => group.recipe.tasters)
   claim 1 <= @threshold <= @tasters + 1
   claim @threshold > @tasters or is_unlikely(@tasters, @buttons, @threshold)
   claim every fewer in 0..@threshold { not is_unlikely(@tasters, @buttons, fewer) }
   claim @cells.size == max_sensations and every sensation in 0..max_sensations {
     @cells[sensation].size == moment_count and every moment in 0..moment_count {
-      @cells[sensation][moment].is_made_from(@groups, moment, sensation)
+      are_made_from(@cells[sensation][moment], @groups, moment, sensation)
     }
   }
 
 pub fn Contest.new(take groups: List<Group>, buttons: SensationCount) -> Contest {
-  require groups.size <= max_groups
-    and groups.all(group => group.recipe.tasters == group.control.tasters)
+  require groups.size <= max_groups and groups.all(group => group.is_even())
 
   claim result.groups == old groups and result.buttons == buttons
 
   tasters = TasterCount(groups.sum(group => group.recipe.tasters))
   cells = List.filled_by(
     max_sensations,
-    sensation => List.filled_by(moment_count, moment => Cell(groups, moment, sensation)),
+    sensation => List.filled_by(moment_count, moment => cells_at(groups, moment, sensation)),
   )
   Contest { groups, tasters, buttons, threshold: chance.threshold(tasters, buttons), cells }
 }
@@ -130,17 +172,26 @@ pub spec fn Contest.is_swap_of(self, other: Contest, swap: Int) -> Bool {
     and @groups == other.groups_after(swap)
 }
 
+// Whether this is the other contest, with its recipe named as the control.
+pub spec fn Contest.is_mirror_of(self, other: Contest) -> Bool {
+  @buttons == other.buttons and @groups == other.groups.map(group => group.mirrored())
+}
+
 // Returns the lead of whichever is ahead after the swap, which is negative if that's the control.
 // It's 0 if neither is ahead.
 pub fn Contest.lead(self, swap: Swap, moment: MomentIndex, sensation: SensationIndex) -> Int {
   claim result == @lead_after(swap, moment, sensation)
 
-  proof cell_has_the_votes(self, swap, moment, sensation)
-  cell = @cells[sensation][moment]
+  proof cells_have_the_votes(self, swap, moment, sensation)
+  (recipe, control) = @cells[sensation][moment]
   needed = @threshold * one_vote
-  if cell.total < needed { return 0 }  // This is only for speed.
+  if max(recipe.most, control.most) < needed { return 0 }  // This is only for speed.
 
-  lead = cell.lead(swap)
-  leaders_votes = (cell.total + lead.abs()) / 2
-  if lead * lead >= @tasters * one_vote * one_vote and leaders_votes >= needed { lead } else { 0 }
+  (ours, theirs) = (recipe.votes_after(swap), control.votes_after(swap))
+  lead = ours - theirs
+  if lead * lead >= @tasters * one_vote * one_vote and max(ours, theirs) >= needed {
+    lead
+  } else {
+    0
+  }
 }

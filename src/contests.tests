@@ -1,14 +1,16 @@
-import ./fixtures { steady_tally }
+import ./fixtures { paired_group, steady_tally }
 
 // Each group's tasters hold one sensation throughout the recipe, and one throughout the control.
 fn steady_contest(
   groups: [(Int, SensationIndex, SensationIndex)],
   buttons: SensationCount,
 ) -> Contest {
-  tallies = groups.map(((tasters, recipe, control)) => Group {
-    recipe: steady_tally([(tasters, recipe)]),
-    control: steady_tally([(tasters, control)]),
-  })
+  tallies = groups.map(
+    ((tasters, recipe, control)) => paired_group(
+      steady_tally([(tasters, recipe)]),
+      steady_tally([(tasters, control)]),
+    )
+  )
 
   Contest(tallies, buttons)
 }

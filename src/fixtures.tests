@@ -27,12 +27,13 @@ pub fn contest_of(
   tasters: [(List<(Elapsed, SensationIndex)>, List<(Elapsed, SensationIndex)>)],
   buttons: SensationCount,
 ) -> Contest {
-  groups = tasters.map(((recipe, control)) => Group {
-    recipe: lone_tally(recipe),
-    control: lone_tally(control),
-  })
-
+  groups = tasters.map(((recipe, control)) => paired_group(lone_tally(recipe), lone_tally(control)))
   Contest(groups, buttons)
+}
+
+// With no tasting unpaired, a swap exchanges the two recipes' votes.
+pub fn paired_group(recipe: Tally, control: Tally) -> Group {
+  Group { recipe, control, swapped_recipe: control, swapped_control: recipe }
 }
 
 fn lone_tally(presses: [(Elapsed, SensationIndex)]) -> Tally {

@@ -1,8 +1,9 @@
 // Gathers a recipe's saved tastings, taster by taster, into its tally or its times, or two recipes'
 // into a contest.
 import ./contests { Contest, Group, max_groups }
+import ./pairs
 import ./state { Panel }
-import ./tallies { one_vote, Tally }
+import ./tallies { Tally, vote }
 import ./tastings { Tasting }
 import ./terms {
   Code, Elapsed, max_sensations, moment_count, MomentIndex, Name, SensationCount, SensationIndex,
@@ -16,55 +17,32 @@ pub spec fn times_tasted(panel: Panel, codes: [Code], taster: Name) -> Int {
   codes.count(code => panel.saved(taster, code) is not none)
 }
 
-// In how many of those tastings they held this sensation at this moment.
-spec fn times_held(
-  panel: Panel,
-  codes: [Code],
-  taster: Name,
-  moment: MomentIndex,
-  sensation: Int,
-) -> Int {
-  codes.count(code => {
-    panel.saved(taster, code) is some(tasting) and tasting.sensation_at(moment) == sensation
-  })
-}
+// The taster's saved tastings of these codes, in the codes' order.
+spec fn saved_repeats(panel: Panel, codes: [Code], taster: Name) -> [Tasting] {
+  claim result.size == times_tasted(panel, codes, taster) by {
+    each_tasting_comes_once(panel, codes, taster)
+  }
 
-// The part of the taster's one vote that goes to this sensation.
-pub spec fn vote(
-  panel: Panel,
-  codes: [Code],
-  taster: Name,
-  moment: MomentIndex,
-  sensation: Int,
-) -> Int {
-  tasted = times_tasted(panel, codes, taster)
-  if tasted == 0 { return 0 }
-  times_held(panel, codes, taster, moment, sensation) * one_vote / tasted
+  codes.filter_map(code => panel.saved(taster, code))
 }
 
 // **No extra weight.** Each taster counts once, and each of their tastings once within their vote.
-spec fn is_tally_of(found: Tally, panel: Panel, tasters: [Name], codes: [Code]) -> Bool {
-  found.tasters == tasters.count(taster => times_tasted(panel, codes, taster) > 0)
+spec fn is_tally_of(found: Tally, tasters: [Name], repeats: fn(Name) -> [Tasting]) -> Bool {
+  found.tasters == tasters.count(taster => not repeats(taster).is_empty())
     and every moment in 0..moment_count {
       every sensation in 0..max_sensations {
         found.moments[moment].weights[sensation]
-          == tasters.sum(taster => vote(panel, codes, taster, moment, sensation))
+          == tasters.sum(taster => vote(repeats(taster), moment, sensation))
       }
     }
 }
 
 pub fn tally(panel: Panel, tasters: [Name], codes: [Code]) -> Tally {
-  claim is_tally_of(result, panel, tasters, codes)
+  claim is_tally_of(result, tasters, taster => saved_repeats(panel, codes, taster))
 
   var found = Tally()
   for done, taster in tasters {
-    invariant found.tasters == tasters[..done].count(each => times_tasted(panel, codes, each) > 0)
-    invariant every moment in 0..moment_count {
-      every sensation in 0..max_sensations {
-        found.moments[moment].weights[sensation]
-          == tasters[..done].sum(each => vote(panel, codes, each, moment, sensation))
-      }
-    }
+    invariant is_tally_of(found, tasters[..done], each => saved_repeats(panel, codes, each))
 
     repeats = repeats_of(panel, codes, taster)
     if not repeats.is_empty() { found.add_taster(repeats) }
@@ -74,20 +52,13 @@ pub fn tally(panel: Panel, tasters: [Name], codes: [Code]) -> Tally {
 }
 
 fn repeats_of(panel: Panel, codes: [Code], taster: Name) -> List<Tasting> {
-  claim result == codes.filter_map(code => panel.saved(taster, code))
-  claim result.size == times_tasted(panel, codes, taster)
-  claim every moment in 0..moment_count {
-    every sensation in 0..max_sensations {
-      result.count(tasting => tasting.sensation_at(moment) == sensation)
-        == times_held(panel, codes, taster, moment, sensation)
-    }
-  }
+  claim result == saved_repeats(panel, codes, taster)
 
   codes.filter_map(code => panel.tasting(taster, code))
 }
 
 spec fn saved_lengths(panel: Panel, codes: [Code], taster: Name, phase: Phase) -> [Elapsed] {
-  codes.filter_map(code => panel.saved(taster, code)).map(tasting => length_of(tasting, phase))
+  saved_repeats(panel, codes, taster).map(tasting => length_of(tasting, phase))
 }
 
 pub fn lengths(panel: Panel, codes: [Code], phase: Phase) -> List<Lengths> {
@@ -161,6 +132,57 @@ pub proof fn a_delay_only_lengthens_the_wait(
   }
 }
 
+// The taster's tastings of their `own` codes, once their pairs are exchanged.
+spec fn swapped_repeats(panel: Panel, own: [Code], other: [Code], taster: Name) -> [Tasting] {
+  pairs.swapped(saved_repeats(panel, own, taster), saved_repeats(panel, other, taster))
+}
+
+spec fn is_group_of(
+  group: Group,
+  panel: Panel,
+  members: [Name],
+  recipe: [Code],
+  control: [Code],
+) -> Bool {
+  is_tally_of(group.recipe, members, taster => saved_repeats(panel, recipe, taster))
+    and is_tally_of(group.control, members, taster => saved_repeats(panel, control, taster))
+    and is_tally_of(
+      group.swapped_recipe,
+      members,
+      taster => swapped_repeats(panel, recipe, control, taster),
+    )
+    and is_tally_of(
+      group.swapped_control,
+      members,
+      taster => swapped_repeats(panel, control, recipe, taster),
+    )
+}
+
+// Every member has tasted both recipes.
+fn group_of(panel: Panel, members: [Name], recipe: [Code], control: [Code]) -> Group {
+  claim is_group_of(result, panel, members, recipe, control)
+
+  var group = Group {
+    recipe: Tally(),
+    control: Tally(),
+    swapped_recipe: Tally(),
+    swapped_control: Tally(),
+  }
+
+  for done, taster in members {
+    invariant is_group_of(group, panel, members[..done], recipe, control)
+
+    var ours = repeats_of(panel, recipe, taster), theirs = repeats_of(panel, control, taster)
+    group.recipe.add_taster(ours)
+    group.control.add_taster(theirs)
+    pairs.exchange(edit ours, edit theirs)
+    group.swapped_recipe.add_taster(ours)
+    group.swapped_control.add_taster(theirs)
+  }
+
+  group
+}
+
 pub spec fn are_dealt(
   groups: [Group],
   panel: Panel,
@@ -168,13 +190,11 @@ pub spec fn are_dealt(
   recipe: [Code],
   control: [Code],
 ) -> Bool {
-  groups.size == min(tasters.size, 12) and every i, group in groups {
-    is_tally_of(group.recipe, panel, hand(i, tasters), recipe)
-      and is_tally_of(group.control, panel, hand(i, tasters), control)
-  }
+  groups.size == min(tasters.size, 12)
+    and every i, group in groups { is_group_of(group, panel, hand(i, tasters), recipe, control) }
 }
 
-// `recipe` and `control` are the two recipes' codes.
+// `recipe` and `control` are the two recipes' codes, in the order that their tastings are paired.
 pub fn contest(panel: Panel, recipe: [Code], control: [Code], buttons: SensationCount) -> Contest {
   spec counted = tasters_of_both(panel, recipe, control)
 
@@ -187,25 +207,25 @@ pub fn contest(panel: Panel, recipe: [Code], control: [Code], buttons: Sensation
     every sensation in 0..max_sensations {
       contests.votes(result.groups, moment, sensation)
         == (
-          counted.sum(taster => vote(panel, recipe, taster, moment, sensation)),
-          counted.sum(taster => vote(panel, control, taster, moment, sensation)),
+          counted.sum(taster => vote(saved_repeats(panel, recipe, taster), moment, sensation)),
+          counted.sum(taster => vote(saved_repeats(panel, control, taster), moment, sensation)),
         )
     }
   }
 
   tasters = tasters_of_both(panel, recipe, control)
-  groups = List.filled_by(min(tasters.size, max_groups), group => {
-    members = dealt_to(group, tasters)
-    Group { recipe: tally(panel, members, recipe), control: tally(panel, members, control) }
-  })
+  groups = List.filled_by(
+    min(tasters.size, max_groups),
+    group => group_of(panel, dealt_to(group, tasters), recipe, control),
+  )
 
   proof tasters_add_up(groups, panel, tasters, recipe, control)
   prove every moment in 0..moment_count {
     every sensation in 0..max_sensations {
       contests.votes(groups, moment, sensation)
         == (
-          tasters.sum(taster => vote(panel, recipe, taster, moment, sensation)),
-          tasters.sum(taster => vote(panel, control, taster, moment, sensation)),
+          tasters.sum(taster => vote(saved_repeats(panel, recipe, taster), moment, sensation)),
+          tasters.sum(taster => vote(saved_repeats(panel, control, taster), moment, sensation)),
         )
     }
   } by {
@@ -250,29 +270,20 @@ fn dealt_to(group: Int, tasters: [Name]) -> List<Name> {
   members
 }
 
-// Exchanging the two recipes' codes swaps every group.
-pub proof fn an_exchange_is_a_swap(
+pub proof fn an_exchange_is_a_mirror(
   panel: Panel,
   first: [Code],
   second: [Code],
   buttons: SensationCount,
 ) {
   claim if contest(panel, first, second, buttons) returns one {
-    if contest(panel, second, first, buttons) returns other {
-      other.is_swap_of(one, one.swap_count() - 1)
-    }
+    if contest(panel, second, first, buttons) returns other { other.is_mirror_of(one) }
   }
 
   prove if contest(panel, first, second, buttons) returns one {
     if contest(panel, second, first, buttons) returns other {
       other.groups.size == one.groups.size
-        and every i, group in one.groups { other.groups[i] == group.after(true) }
+        and every i, group in one.groups { other.groups[i] == group.mirrored() }
     }
-  }
-
-  prove if contest(panel, first, second, buttons) returns one {
-    one.groups_after(one.swap_count() - 1) == one.groups.map(group => group.after(true))
-  } by {
-    contests.the_last_swap_has_every_group(contest(panel, first, second, buttons))
   }
 }

@@ -1,6 +1,7 @@
 import ./fixtures { tasting }
 import ./sessions { Sample, Session }
 import ./state { Serving, State }
+import ./tallies { one_vote }
 import ./terms { SensationIndex }
 
 test "a tally has each taster once, and nothing from another recipe or session" {

@@ -73,6 +73,12 @@ pub fn Session.unblind(self) -> [Sample] {
 pub fn Session.codes_of(self, recipe: Name) -> List<Code> {
   claim succeeds == @is_closed
   claim if succeeds { result.all_distinct(code => code) }
+
+  // They're in the order that RECIPES lists them, which settles a verdict's pairs.
+  claim if succeeds {
+    every i in 1..result.size { result[i - 1][..] < result[i][..] }
+  }
+
   claim if succeeds {
     every code: Code { result.has(code) == @samples.has(Sample { code, recipe }) }
   }

@@ -79,17 +79,11 @@ pub fn find(contest: Contest) -> List<Stretch> {
 
   claim every i in 1..result.size { result[i - 1].weight <= result[i].weight }
   claim every i in 1..result.size { result[i - 1].order() < result[i].order() }
-  claim result.is_empty() or not contest.groups.is_empty()
 
   ours = where_ahead(contest, 1)
   theirs = where_ahead(contest, -1)
   proof sides_are_apart(contest, ours, theirs)
-  sorted = (ours + theirs).sorted_by(stretch => stretch.order())
-  if not sorted.is_empty() {
-    proof somebody_tasted(contest, sorted[0])
-  }
-
-  sorted
+  (ours + theirs).sorted_by(stretch => stretch.order())
 }
 
 fn Stretch.order(self) -> (Int, Int, Int) { (@weight, @span.start, @span.sensation) }
@@ -128,7 +122,7 @@ fn weigh(contest: Contest, span: Span) -> Int {
 // For each of the stretches, counts the swaps that have one at least as heavy, once the stretches
 // after it in the list are set aside.
 pub fn count_rivals(contest: Contest, stretches: [Stretch]) -> List<Int> {
-  proved require are_apart(stretches) and (stretches.is_empty() or not contest.groups.is_empty())
+  proved require are_apart(stretches)
 
   claim result.size == stretches.size
   claim every i, stretch in stretches {
@@ -137,24 +131,14 @@ pub fn count_rivals(contest: Contest, stretches: [Stretch]) -> List<Int> {
 
   rest = spans.find((moment, sensation) => not includes(stretches, moment, sensation))
   var counts = List.filled(stretches.size, 0)
-
-  // Swapping all the other groups gives the same weights, so each search counts for two swaps.
-  half = contest.swap_count() / 2
-  for swap in 0..half {
+  for swap in 0..contest.swap_count() {
     invariant counts.size == stretches.size and every i, stretch in stretches {
-      counts[i]
-        == 2 * range_list(0, swap)
-          .count(each => is_rival(contest, each, stretches[i + 1..], stretch.weight))
+      counts[i] == range_list(0, swap)
+        .count(each => is_rival(contest, each, stretches[i + 1..], stretch.weight))
     }
 
     matched = match_each(contest, swap, rest, stretches)
-    counts = List.filled_by(counts.size, i => counts[i] + if matched[i] { 2 } else { 0 })
-  }
-
-  prove every i, stretch in stretches {
-    counts[i] == rivals(contest, stretches[i + 1..], stretch.weight)
-  } by {
-    half_the_swaps_are_enough(contest, stretches[i + 1..], stretch.weight)
+    counts = List.filled_by(counts.size, i => counts[i] + if matched[i] { 1 } else { 0 })
   }
 
   counts

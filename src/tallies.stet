@@ -48,6 +48,12 @@ pub fn Tally.weight(self, moment: MomentIndex, sensation: SensationIndex) -> Int
   @moments[moment].weights[sensation]
 }
 
+// The part of a taster's one vote that these tastings give to this sensation.
+pub spec fn vote(repeats: [Tasting], moment: MomentIndex, sensation: Int) -> Int {
+  if repeats.is_empty() { return 0 }
+  repeats.count(tasting => tasting.sensation_at(moment) == sensation) * one_vote / repeats.size
+}
+
 // Call this once for each taster, with all of their tastings of the recipe.
 pub fn Tally.add_taster(edit self, repeats: [Tasting]) {
   require 1 <= repeats.size <= max_repeats and @tasters < max_tasters
@@ -60,6 +66,13 @@ pub fn Tally.add_taster(edit self, repeats: [Tasting]) {
       (@moments[moment].weights[sensation] - (old @moments)[moment].weights[sensation])
           * repeats.size
         == repeats.count(tasting => tasting.sensation_at(moment) == sensation) * one_vote
+    }
+  }
+
+  claim every moment in 0..moment_count {
+    every sensation in 0..max_sensations {
+      @moments[moment].weights[sensation]
+        == (old @moments)[moment].weights[sensation] + vote(repeats, moment, sensation)
     }
   }
 

@@ -91,7 +91,7 @@ fn in_report_order(found: [Stretch], first: Int) -> List<Stretch> {
   found[first..].sorted_by(stretch => (stretch.span.start, stretch.span.sensation))
 }
 
-// With fewer, no p could be low enough.
+// With fewer, no p could be low enough, unless the recipes were tasted unequally often.
 table fewest_tasters(recipes: RecipeCount) -> Int {
   1     => 6
   2..=3 => 7
@@ -120,22 +120,20 @@ pub proof fn luck_is_rarely_different(
   few_stand_out(real, recipes, panels, judgments)
 }
 
-// Swapping every group exchanges the recipe with the control.
 pub proof fn the_control_could_be_either(one: Contest, other: Contest, recipes: RecipeCount) {
-  require other.is_swap_of(one, one.swap_count() - 1)
+  require other.is_mirror_of(one)
 
   claim if judge(one, recipes) returns ours {
     if judge(other, recipes) returns theirs { ours == theirs }
   }
 
-  all = Swap(one.swap_count() - 1)
-  contests.a_swap_keeps_the_panel(other, one, all)
+  contests.a_mirror_keeps_the_panel(one, other)
   stretches.an_exchange_keeps_the_stretches(one, other)
   found = stretches.find(one)
   prove every i, stretch in found {
     rivals(one, found[i + 1..], stretch.weight) == rivals(other, found[i + 1..], stretch.weight)
   } by {
-    stretches.a_swap_keeps_the_rivals(other, one, all, found[i + 1..], stretch.weight)
+    stretches.an_exchange_keeps_the_rivals(one, other, found[i + 1..], stretch.weight)
   }
 
   prove if stretches.count_rivals(one, found) returns ours {

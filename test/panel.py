@@ -120,21 +120,36 @@ def expected_timing(recipe):
     return [f"OK {len(lines)} tasters={recipe.tasters} tastings={sum(map(len, recipe.tastings.values()))}"] + lines
 
 
-def expected_verdict(sensations, control, recipe):
+def exchange_pairs(first, second):
+    first, second = list(first), list(second)
+    for i, pair in enumerate(zip(first, second)):
+        second[i], first[i] = pair
+    return first, second
+
+
+def exchange_votes(first, second):
+    """With equal repeats, this gives the same verdicts, and needs no pairs."""
+    return second, first
+
+
+def expected_verdict(sensations, control, recipe, exchange=exchange_pairs):
     """Returns the lines for one recipe named, searching every swap again in each round."""
-    tasters = sorted(control.tastings.keys() & recipe.tastings.keys())
+    real = {each: (control.tastings[each], recipe.tastings[each]) for each in control.tastings.keys() & recipe.tastings.keys()}
+    swapped = {each: exchange(*both) for each, both in real.items()}
+    tasters = sorted(real)
     n = len(tasters)
-    among = lambda whole, some: Recipe(whole.name, sensations, {each: whole.tastings[each] for each in some})
-    threshold = among(control, tasters).threshold
-    groups = [[among(whole, tasters[i::12]) for whole in (control, recipe)] for i in range(min(n, 12))]
+    among = lambda tastings, side, some: Recipe("", sensations, {each: tastings[each][side] for each in some})
+    threshold = among(real, 0, tasters).threshold
+    groups = [[among(tastings, side, tasters[i::12]) for tastings in (real, swapped) for side in (0, 1)]
+              for i in range(min(n, 12))]
 
     vote = math.lcm(*range(1, 17))  # Whole numbers are much faster than fractions.
 
     @cache
     def ahead_by_swap(votes_by_group):
         swaps = [(0, 0)]
-        for a, b in votes_by_group:
-            swaps = [(x + a, y + b) for x, y in swaps] + [(x + b, y + a) for x, y in swaps]
+        for a, b, swapped_a, swapped_b in votes_by_group:
+            swaps = [(x + a, y + b) for x, y in swaps] + [(x + swapped_a, y + swapped_b) for x, y in swaps]
         ahead = lambda x, y: x > y and (x - y) ** 2 >= n * vote**2 and x >= threshold * vote
         return [(control.name, x - y) if ahead(x, y) else (recipe.name, y - x) if ahead(y, x) else (None, 0)
                 for x, y in swaps]
@@ -240,7 +255,8 @@ def run_session(rng, session, taster_count, sensation_count, repeats, attendance
     recipes = [Recipe(name, sensations, found) for name, found in tastings.items()]
     reports = expected_reports(session, sensations, *recipes)
     if sensation_count <= 4 or taster_count <= 9:  # The model is too slow for the rest.
-        reports[f"VERDICT {session} classic light"] = expected_verdict(sensations, *recipes)
+        exchange = exchange_votes if attendance == 1 and taster_count <= 12 else exchange_pairs
+        reports[f"VERDICT {session} classic light"] = expected_verdict(sensations, *recipes, exchange)
     return reports
 
 
@@ -254,6 +270,8 @@ def main():
             reports |= run_session(rng, f"s{i}", *sizes, attendance=rng.choice([0.2, 0.7, 1]))
         for i in range(12):
             reports |= run_session(rng, f"small{i}", rng.randint(6, 9), rng.randint(3, 8), rng.randint(1, 7), attendance=0.9)
+        for i in range(4):
+            reports |= run_session(rng, f"equal{i}", 12 - 2 * i, 4, 1 + i, attendance=1)
 
         server.kill()
         server.wait()

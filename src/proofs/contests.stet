@@ -1,115 +1,106 @@
 part of contests
 
-spec fn Cell.is_made_from(
-  self,
+spec fn Cell.is_made_from(self, weights: [(Int, Int)]) -> Bool {
+  @votes == weights.sum(each => each.0)
+    and @most == weights.sum(each => max(each.0, each.1))
+    and every i in 0..max_groups {
+      @gains[i] == if i < weights.size { weights[i].1 - weights[i].0 } else { 0 }
+    }
+}
+
+spec fn recipe_weights(
+  groups: [Group],
+  moment: MomentIndex,
+  sensation: SensationIndex,
+) -> [(Int, Int)] {
+  groups.map(
+    group => (
+      group.recipe.weight(moment, sensation),
+      group.swapped_recipe.weight(moment, sensation),
+    )
+  )
+}
+
+spec fn control_weights(
+  groups: [Group],
+  moment: MomentIndex,
+  sensation: SensationIndex,
+) -> [(Int, Int)] {
+  groups.map(
+    group => (
+      group.control.weight(moment, sensation),
+      group.swapped_control.weight(moment, sensation),
+    )
+  )
+}
+
+spec fn are_made_from(
+  cells: (Cell, Cell),
   groups: [Group],
   moment: MomentIndex,
   sensation: SensationIndex,
 ) -> Bool {
-  @total == groups.sum(
-    group => group.recipe.weight(moment, sensation) + group.control.weight(moment, sensation)
-  )
-    and every i in 0..max_groups {
-      @leads[i]
-        == if i < groups.size {
-          groups[i].recipe.weight(moment, sensation) - groups[i].control.weight(moment, sensation)
-        } else {
-          0
-        }
-    }
+  cells.0.is_made_from(recipe_weights(groups, moment, sensation))
+    and cells.1.is_made_from(control_weights(groups, moment, sensation))
 }
 
-spec fn Cell.lead_of_first(self, groups: Int, swap: Int) -> Int {
+spec fn Cell.gain_of_first(self, groups: Int, swap: Int) -> Int {
   if not (0 < groups <= max_groups) { return 0 }
-  lead = @leads[groups - 1]
-  @lead_of_first(groups - 1, swap) + if is_swapped(swap, groups - 1) { -lead } else { lead }
+  @gain_of_first(groups - 1, swap)
+    + if is_swapped(swap, groups - 1) { @gains[groups - 1] } else { 0 }
 }
 
-proof fn cell_has_the_votes(
+proof fn cells_have_the_votes(
   contest: Contest,
   swap: Int,
   moment: MomentIndex,
   sensation: SensationIndex,
 ) {
-  cell = contest.cells[sensation][moment]
+  recipe = contest.cells[sensation][moment].0
+  control = contest.cells[sensation][moment].1
   ours = votes(contest.groups_after(swap), moment, sensation).0
   theirs = votes(contest.groups_after(swap), moment, sensation).1
 
-  claim ours >= 0 and theirs >= 0
-  claim cell.total == ours + theirs and cell.lead_of_first(max_groups, swap) == ours - theirs
+  claim ours == recipe.votes + recipe.gain_of_first(max_groups, swap) and ours <= recipe.most
+  claim theirs == control.votes + control.gain_of_first(max_groups, swap) and theirs <= control.most
 
-  first_groups_add_up(cell, contest, max_groups, swap, moment, sensation)
+  after = contest.groups_after(swap)
+  first_groups_add_up(
+    recipe,
+    recipe_weights(contest.groups, moment, sensation),
+    after.map(group => group.recipe.weight(moment, sensation)),
+    max_groups,
+    swap,
+  )
+  first_groups_add_up(
+    control,
+    control_weights(contest.groups, moment, sensation),
+    after.map(group => group.control.weight(moment, sensation)),
+    max_groups,
+    swap,
+  )
 }
 
+// `after` has each group's votes after the swap.
 proof fn first_groups_add_up(
   cell: Cell,
-  contest: Contest,
+  weights: [(Int, Int)],
+  after: [Int],
   count: Int,
   swap: Int,
-  moment: MomentIndex,
-  sensation: SensationIndex,
 ) {
   decreases count
-
-  groups = contest.groups
-
-  require cell.is_made_from(groups, moment, sensation) and 0 <= count <= max_groups
-
-  done = min(count, groups.size)
-  ours = votes(contest.groups_after(swap)[..done], moment, sensation).0
-  theirs = votes(contest.groups_after(swap)[..done], moment, sensation).1
-
-  claim ours >= 0 and theirs >= 0 and cell.lead_of_first(count, swap) == ours - theirs
-  claim ours + theirs == groups[..done].sum(
-    group => group.recipe.weight(moment, sensation) + group.control.weight(moment, sensation)
-  )
-
-  if count == 0 { return }
-  first_groups_add_up(cell, contest, count - 1, swap, moment, sensation)
-  if count <= groups.size {
-    (before, last) = (
-      votes(contest.groups_after(swap)[..count - 1], moment, sensation),
-      contest.groups_after(swap)[count - 1],
-    )
-
-    // The last group adds its own votes, whichever way round they are.
-    prove ours == before.0 + last.recipe.weight(moment, sensation)
-      and theirs == before.1 + last.control.weight(moment, sensation)
-  }
-}
-
-// Swapping all the other groups only changes which recipe is ahead.
-pub proof fn the_opposite_swap_mirrors(
-  contest: Contest,
-  swap: Int,
-  moment: MomentIndex,
-  sensation: SensationIndex,
-) {
-  require 0 <= swap < contest.swap_count()
-
-  opposite = contest.swap_count() - 1 - swap
-
-  claim contest.lead_after(opposite, moment, sensation)
-    == -contest.lead_after(swap, moment, sensation)
-
-  prove every i in 0..contest.groups.size { is_swapped(opposite, i) != is_swapped(swap, i) } by {
-    bits_are_opposite(swap, contest.groups.size, i)
+  require cell.is_made_from(weights) and 0 <= count <= max_groups
+  require after.size == weights.size and every i, each in weights {
+    after[i] == if is_swapped(swap, i) { each.1 } else { each.0 }
   }
 
-  (one, other) = (contest.groups_after(swap), contest.groups_after(opposite))
+  done = min(count, weights.size)
 
-  prove other.map(group => group.recipe.weight(moment, sensation))
-    == one.map(group => group.control.weight(moment, sensation))
-  prove other.map(group => group.control.weight(moment, sensation))
-    == one.map(group => group.recipe.weight(moment, sensation))
-  (ours, theirs) = votes(one, moment, sensation)
-  prove votes(contest.groups_after(opposite), moment, sensation) == (theirs, ours)
-}
+  claim after[..done].sum() == weights[..done].sum(each => each.0) + cell.gain_of_first(count, swap)
+  claim after[..done].sum() <= weights[..done].sum(each => max(each.0, each.1))
 
-proof fn bits_are_opposite(swap: Swap, groups: Int, i: Int) {
-  require 0 <= i < groups <= max_groups and swap < 1 << groups
-
-  claim is_swapped((1 << groups) - 1 - swap, i) != is_swapped(swap, i)
+  if count > 0 { first_groups_add_up(cell, weights, after, count - 1, swap) }
 }
 
 pub proof fn a_swap_keeps_the_panel(swapped: Contest, real: Contest, first: Int) {
@@ -149,26 +140,30 @@ pub proof fn no_swap_changes_nothing(contest: Contest) {
   claim contest.groups_after(no_swap) == contest.groups
 }
 
+pub proof fn a_mirror_keeps_the_panel(one: Contest, other: Contest) {
+  require other.is_mirror_of(one)
+
+  claim other.tasters == one.tasters and other.threshold == one.threshold
+}
+
+// Exchanging the recipe with the control only changes which is ahead, in every swap.
 pub proof fn an_exchange_mirrors(
   one: Contest,
   other: Contest,
+  swap: Int,
   moment: MomentIndex,
   sensation: SensationIndex,
 ) {
-  require other.is_swap_of(one, one.swap_count() - 1)
+  require other.is_mirror_of(one)
 
-  claim other.lead_after(no_swap, moment, sensation) == -one.lead_after(no_swap, moment, sensation)
+  claim other.lead_after(swap, moment, sensation) == -one.lead_after(swap, moment, sensation)
 
-  swaps_combine(other, one, Swap(one.swap_count() - 1), no_swap, moment, sensation)
-  the_opposite_swap_mirrors(one, no_swap, moment, sensation)
-}
-
-pub proof fn the_last_swap_has_every_group(contest: Contest) {
-  all = contest.swap_count() - 1
-
-  claim contest.groups_after(all) == contest.groups.map(group => group.after(true))
-
-  prove every i in 0..contest.groups.size { is_swapped(all, i) } by {
-    bits_are_opposite(no_swap, contest.groups.size, i)
-  }
+  a_mirror_keeps_the_panel(one, other)
+  (first, second) = (one.groups_after(swap), other.groups_after(swap))
+  prove second.map(group => group.recipe.weight(moment, sensation))
+    == first.map(group => group.control.weight(moment, sensation))
+  prove second.map(group => group.control.weight(moment, sensation))
+    == first.map(group => group.recipe.weight(moment, sensation))
+  (ours, theirs) = votes(first, moment, sensation)
+  prove votes(second, moment, sensation) == (theirs, ours)
 }

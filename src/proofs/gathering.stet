@@ -1,5 +1,14 @@
 part of gathering
 
+proof fn each_tasting_comes_once(panel: Panel, codes: [Code], taster: Name) {
+  claim codes.filter_map(code => panel.saved(taster, code)).size
+    == times_tasted(panel, codes, taster)
+
+  if not codes.is_empty() {
+    each_tasting_comes_once(panel, codes[..codes.size - 1], taster)
+  }
+}
+
 proof fn tasters_add_up(
   groups: [Group],
   panel: Panel,
@@ -13,10 +22,10 @@ proof fn tasters_add_up(
   }
 
   claim groups.sum(group => group.recipe.tasters) == tasters.size
-  claim every group in groups { group.recipe.tasters == group.control.tasters }
+  claim every group in groups { group.is_even() }
 
   prove every i, group in groups {
-    group.recipe.tasters == hand(i, tasters).size and group.control.tasters == hand(i, tasters).size
+    group.recipe.tasters == hand(i, tasters).size and group.is_even()
   }
 
   prove every i, group in groups { group.recipe.tasters == hand(i, tasters).sum(_ => 1) }
@@ -38,21 +47,21 @@ proof fn votes_add_up(
 
   claim contests.votes(groups, moment, sensation)
     == (
-      tasters.sum(taster => vote(panel, recipe, taster, moment, sensation)),
-      tasters.sum(taster => vote(panel, control, taster, moment, sensation)),
+      tasters.sum(taster => vote(saved_repeats(panel, recipe, taster), moment, sensation)),
+      tasters.sum(taster => vote(saved_repeats(panel, control, taster), moment, sensation)),
     )
 
   hands_add_up(
     groups,
     tasters,
     group => group.recipe.weight(moment, sensation),
-    taster => vote(panel, recipe, taster, moment, sensation),
+    taster => vote(saved_repeats(panel, recipe, taster), moment, sensation),
   )
   hands_add_up(
     groups,
     tasters,
     group => group.control.weight(moment, sensation),
-    taster => vote(panel, control, taster, moment, sensation),
+    taster => vote(saved_repeats(panel, control, taster), moment, sensation),
   )
 }
 

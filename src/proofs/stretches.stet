@@ -75,14 +75,6 @@ pub proof fn one_recipe_is_ahead(contest: Contest, stretch: Stretch) {
   }
 }
 
-proof fn somebody_tasted(contest: Contest, stretch: Stretch) {
-  require stretch.is_real(contest)
-
-  claim not contest.groups.is_empty()
-
-  one_recipe_is_ahead(contest, stretch)
-}
-
 // ## Searching a swap
 
 spec fn is_the_rest(rest: [Span], stretches: [Stretch]) -> Bool {
@@ -152,83 +144,6 @@ proof fn heaviest_decides(
     row = search.rows[sensation]
     prove leads(contest, swap, aside, sensation) == row.leads
   }
-}
-
-// ## Opposite swaps
-
-proof fn a_mirror_has_the_same_runs(one: [Int], other: [Int], start: Int, end: Int) {
-  require one.size == other.size and every i, lead in one { other[i] == -lead }
-
-  claim is_run(one, start, end) == is_run(other, start, end)
-  claim if 0 <= start <= end <= one.size { one[start..end].sum() == -other[start..end].sum() }
-}
-
-proof fn a_mirror_has_the_same_weights(one: [Int], other: [Int], weight: Int) {
-  require one.size == other.size and every i, lead in one { other[i] == -lead }
-
-  claim has_stretch(one, weight) == has_stretch(other, weight)
-
-  prove every start in 0..=one.size {
-    every end in start..=one.size {
-      is_run(one, start, end) == is_run(other, start, end)
-        and one[start..end].sum().abs() == other[start..end].sum().abs()
-    }
-  } by {
-    a_mirror_has_the_same_runs(one, other, start, end)
-  }
-}
-
-proof fn opposite_swaps_agree(contest: Contest, swap: Int, aside: [Stretch], weight: Int) {
-  require 0 <= swap < contest.swap_count()
-
-  opposite = contest.swap_count() - 1 - swap
-
-  claim is_rival(contest, swap, aside, weight) == is_rival(contest, opposite, aside, weight)
-
-  prove every sensation in 0..max_sensations {
-    has_stretch(leads(contest, swap, aside, sensation), weight)
-      == has_stretch(leads(contest, opposite, aside, sensation), weight)
-  } by {
-    prove every moment in 0..moment_count {
-      contest.lead_after(opposite, moment, sensation)
-        == -contest.lead_after(swap, moment, sensation)
-    } by {
-      contests.the_opposite_swap_mirrors(contest, swap, moment, sensation)
-    }
-
-    a_mirror_has_the_same_weights(
-      leads(contest, swap, aside, sensation),
-      leads(contest, opposite, aside, sensation),
-      weight,
-    )
-  }
-}
-
-proof fn half_the_swaps_are_enough(contest: Contest, aside: [Stretch], weight: Int) {
-  require not contest.groups.is_empty()
-
-  all = contest.swap_count()
-
-  claim rivals(contest, aside, weight)
-    == 2 * range_list(0, all / 2).count(swap => is_rival(contest, swap, aside, weight))
-
-  prove every swap in 0..all {
-    is_rival(contest, swap, aside, weight) == is_rival(contest, all - 1 - swap, aside, weight)
-  } by {
-    opposite_swaps_agree(contest, swap, aside, weight)
-  }
-
-  both_ends_count_alike(all, all / 2, swap => is_rival(contest, swap, aside, weight))
-}
-
-proof fn both_ends_count_alike(all: Int, first: Int, f: fn(Int) -> Bool) {
-  decreases first
-  require 0 <= first <= all and every i in 0..all { f(i) == f(all - 1 - i) }
-
-  claim range_list(0, first).count(f) == range_list(all - first, all).count(f)
-
-  if first == 0 { return }
-  both_ends_count_alike(all, first - 1, f)
 }
 
 // ## Swaps as the real tastings
@@ -318,8 +233,78 @@ proof fn combining_keeps_a_count(groups: Int, first: Swap, done: Int, f: fn(Int)
   )
 }
 
+// ## Exchanging the recipe with the control
+
+proof fn a_mirror_has_the_same_runs(one: [Int], other: [Int], start: Int, end: Int) {
+  require one.size == other.size and every i, lead in one { other[i] == -lead }
+
+  claim is_run(one, start, end) == is_run(other, start, end)
+  claim if 0 <= start <= end <= one.size { one[start..end].sum() == -other[start..end].sum() }
+}
+
+proof fn a_mirror_has_the_same_weights(one: [Int], other: [Int], weight: Int) {
+  require one.size == other.size and every i, lead in one { other[i] == -lead }
+
+  claim has_stretch(one, weight) == has_stretch(other, weight)
+
+  prove every start in 0..=one.size {
+    every end in start..=one.size {
+      is_run(one, start, end) == is_run(other, start, end)
+        and one[start..end].sum().abs() == other[start..end].sum().abs()
+    }
+  } by {
+    a_mirror_has_the_same_runs(one, other, start, end)
+  }
+}
+
+pub proof fn an_exchange_keeps_the_rivals(
+  one: Contest,
+  other: Contest,
+  aside: [Stretch],
+  weight: Int,
+) {
+  require other.is_mirror_of(one)
+
+  claim rivals(one, aside, weight) == rivals(other, aside, weight)
+
+  prove every swap in 0..one.swap_count() {
+    is_rival(one, swap, aside, weight) == is_rival(other, swap, aside, weight)
+  } by {
+    an_exchange_keeps_a_rival(one, other, swap, aside, weight)
+  }
+}
+
+proof fn an_exchange_keeps_a_rival(
+  one: Contest,
+  other: Contest,
+  swap: Int,
+  aside: [Stretch],
+  weight: Int,
+) {
+  require other.is_mirror_of(one)
+
+  claim is_rival(one, swap, aside, weight) == is_rival(other, swap, aside, weight)
+
+  prove every sensation in 0..max_sensations {
+    has_stretch(leads(one, swap, aside, sensation), weight)
+      == has_stretch(leads(other, swap, aside, sensation), weight)
+  } by {
+    prove every moment in 0..moment_count {
+      other.lead_after(swap, moment, sensation) == -one.lead_after(swap, moment, sensation)
+    } by {
+      contests.an_exchange_mirrors(one, other, swap, moment, sensation)
+    }
+
+    a_mirror_has_the_same_weights(
+      leads(one, swap, aside, sensation),
+      leads(other, swap, aside, sensation),
+      weight,
+    )
+  }
+}
+
 pub proof fn an_exchange_keeps_the_stretches(one: Contest, other: Contest) {
-  require other.is_swap_of(one, one.swap_count() - 1)
+  require other.is_mirror_of(one)
 
   claim find(one) == find(other)
 
@@ -340,7 +325,7 @@ pub proof fn an_exchange_keeps_the_stretches(one: Contest, other: Contest) {
 }
 
 proof fn an_exchange_keeps_one(one: Contest, other: Contest, stretch: Stretch) {
-  require other.is_swap_of(one, one.swap_count() - 1)
+  require other.is_mirror_of(one)
 
   claim stretch.is_real(one) == stretch.is_real(other)
 
@@ -348,7 +333,7 @@ proof fn an_exchange_keeps_one(one: Contest, other: Contest, stretch: Stretch) {
   prove every moment in 0..moment_count {
     other.lead_after(no_swap, moment, sensation) == -one.lead_after(no_swap, moment, sensation)
   } by {
-    contests.an_exchange_mirrors(one, other, moment, sensation)
+    contests.an_exchange_mirrors(one, other, no_swap, moment, sensation)
   }
 
   (ours, theirs) = (leads(one, no_swap, [], sensation), leads(other, no_swap, [], sensation))
