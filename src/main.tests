@@ -535,7 +535,7 @@ test "a verdict sees six of twenty tasters change, which a comparison doesn't" {
   })
 }
 
-test "the 1st and 13th tasters are swapped together" {
+test "the tasters who changed are dealt first, even if they're the 1st and 13th by name" {
   with_server(() => {
     run_session("grouped", "100=std,200=new", 20, [
       (100, 1, 15, plain),
@@ -546,8 +546,56 @@ test "the 1st and 13th tasters are swapped together" {
       (200, 14, 15, plain),
       (200, 16, 20, bitter),
     ])
-    expect send("leader", "VERDICT grouped std new")
-      == "OK 1\nnew unclear tasters=20 threshold=9 p=0.0625"
+    expect send("leader", "VERDICT grouped std new") == """
+      OK 3
+      new different tasters=20 threshold=9 p=0.0313
+      50 100 crunchy std lead=30.0
+      50 100 bitter new lead=30.0
+      """
+  })
+}
+
+test "a third of 96 tasters changing is different, whether their names are together or apart" {
+  set_time_limit(120s)
+  step = each(3, 1)
+  with_server(() => {
+    var rows: List<(Int, Int, Int, Str)> = [(100, 1, 96, "PRESS 0 sweet")]
+    for seat in 0..96 {
+      has_changed = seat % step == 0 and seat / step < 32
+      rows.push(
+        (200, seat + 1, seat + 1, if has_changed { "PRESS 0 bitter" } else { "PRESS 0 sweet" })
+      )
+    }
+
+    run_session("thirds", "100=std,200=new", 96, rows)
+    expect send("leader", "VERDICT thirds std new") == """
+      OK 3
+      new different tasters=96 threshold=32 p=0.0005
+      0 100 sweet std lead=33.3
+      0 100 bitter new lead=33.3
+      """
+  })
+}
+
+test "a taster is dealt by the average of their pairs' differences, and not by the total" {
+  with_server(() => {
+    later = "PRESS 0 crunchy\nPRESS 7000 bitter"
+    run_session("dealt", "100=std,101=std,200=new,201=new", 13, [
+      (100, 1, 11, plain),
+      (100, 12, 13, bitter),
+      (101, 2, 2, plain),
+      (200, 1, 1, bitter),
+      (200, 2, 2, later),
+      (200, 3, 11, bitter),
+      (200, 12, 13, plain),
+      (201, 2, 2, later),
+    ])
+    expect send("leader", "VERDICT dealt std new") == """
+      OK 3
+      new different tasters=13 threshold=7 p=0.0332
+      50 100 crunchy std lead=66.2
+      50 100 bitter new lead=66.2
+      """
   })
 }
 
