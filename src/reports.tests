@@ -88,3 +88,32 @@ test "however often each recipe was tasted, either can be the control" (
   expect verdict_on(tasters, "std", "new").replace("\nnew ", "\nstd ")
     == verdict_on(tasters, "new", "std")
 }
+
+// When bitter comes in std, and in new. At 100 it never does. No two kinds' recipes are as far
+// apart, so tasters only tie with those who pressed just what they did.
+table Kind | in_std: Elapsed | in_new: Elapsed {
+  unmoved  | 100             | 100
+  early    | 100             | 20
+  late     | 100             | 70
+  hastened | 60              | 10
+  contrary | 40              | 100
+}
+
+fn bitter_from(at: Elapsed) -> Tasting { tasting([(0, 0), (at, 2)], 100) }
+
+fn named_in_order(kinds: [Kind]) -> List<Taster> {
+  List.filled_by(kinds.size, seat => Taster {
+    name: Name("t{seat.zero_pad(2)}"),
+    std: [bitter_from(kinds[seat].in_std)],
+    new: [bitter_from(kinds[seat].in_new)],
+  })
+}
+
+test "the same presses get the same verdict under other names, if there's no tie to settle" (
+  kinds: [Kind; 30],
+  seed: Int,
+) {
+  var rng = random.new(seed), shuffled = kinds
+  rng.shuffle(edit shuffled)
+  expect verdict_on(named_in_order(shuffled)) == verdict_on(named_in_order(kinds))
+}
