@@ -26,7 +26,7 @@
 - Every leader can run every session, and every booth can send any enrolled taster's tasting.
 - The server hangs up after a failed sign-in, a line that isn't a command (even an empty one), or a line of over 32 KB (512 bytes for the sign-in). It also does if a line takes over 30 seconds to arrive, and after a minute of silence before the sign-in, or two hours after it.
 - The server won't start if one token is both a booth's and a leader's.
-- A verdict's groups are dealt from just the tasters who tasted both recipes, so they can differ from one recipe to the next.
+- A verdict's groups are dealt from just the tasters who tasted both recipes, and by their tastings of those two, so they can differ from one recipe to the next.
 - Nobody is ahead at a moment that a verdict has set aside, so a swap's stretch that crossed it becomes two.
 - The largest `VERDICT` answers within 10 seconds, and booths don't wait for it.
 

@@ -198,7 +198,8 @@ pub spec fn are_dealt(
 pub fn contest(panel: Panel, recipe: [Code], control: [Code], buttons: SensationCount) -> Contest {
   spec counted = tasters_of_both(panel, recipe, control)
 
-  claim result.buttons == buttons and are_dealt(result.groups, panel, counted, recipe, control)
+  claim result.buttons == buttons
+    and are_dealt(result.groups, panel, dealing_order(panel, recipe, control), recipe, control)
 
   // **No extra weight.** However they're dealt, each taster counts once, and has one vote in each
   // recipe.
@@ -213,7 +214,7 @@ pub fn contest(panel: Panel, recipe: [Code], control: [Code], buttons: Sensation
     }
   }
 
-  tasters = tasters_of_both(panel, recipe, control)
+  tasters = dealing_order(panel, recipe, control)
   groups = List.filled_by(
     min(tasters.size, max_groups),
     group => group_of(panel, dealt_to(group, tasters), recipe, control),
@@ -233,6 +234,30 @@ pub fn contest(panel: Panel, recipe: [Code], control: [Code], buttons: Sensation
   }
 
   Contest(groups, buttons)
+}
+
+spec fn distance(panel: Panel, recipe: [Code], control: [Code], taster: Name) -> Int {
+  pairs.average_apart(saved_repeats(panel, recipe, taster), saved_repeats(panel, control, taster))
+}
+
+// Whether these are the tasters from the highest key down, with ties in the order that they had.
+spec fn are_ranked(ranked: [Name], tasters: [Name], key: fn(Name) -> Int) -> Bool {
+  is_permutation(ranked, tasters)
+    and ranked.sorted((a, b) => key(a) > key(b))
+    and keeps_ties(ranked, tasters, (a, b) => key(a) > key(b))
+}
+
+// Those whose pairs differ most come first, so that they're spread over all the groups.
+fn dealing_order(panel: Panel, recipe: [Code], control: [Code]) -> List<Name> {
+  claim are_ranked(
+    result,
+    tasters_of_both(panel, recipe, control),
+    taster => distance(panel, recipe, control, taster),
+  )
+
+  tasters_of_both(panel, recipe, control).sorted_by(
+    taster => -pairs.distance(repeats_of(panel, recipe, taster), repeats_of(panel, control, taster))
+  )
 }
 
 pub fn tasters_of_both(panel: Panel, recipe: [Code], control: [Code]) -> List<Name> {
@@ -280,10 +305,20 @@ pub proof fn an_exchange_is_a_mirror(
     if contest(panel, second, first, buttons) returns other { other.is_mirror_of(one) }
   }
 
-  prove if contest(panel, first, second, buttons) returns one {
+  if contest(panel, first, second, buttons) returns one {
     if contest(panel, second, first, buttons) returns other {
-      other.groups.size == one.groups.size
-        and every i, group in one.groups { other.groups[i] == group.mirrored() }
+      an_exchange_keeps_the_order(panel, first, second)
+      tasters = dealing_order(panel, first, second)
+      prove every i, group in one.groups { other.groups[i] == group.mirrored() } by {
+        members_settle_a_group(
+          other.groups[i],
+          group.mirrored(),
+          panel,
+          hand(i, tasters),
+          second,
+          first,
+        )
+      }
     }
   }
 }

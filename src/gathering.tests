@@ -37,7 +37,7 @@ test "a tally has each taster once, and nothing from another recipe or session" 
   expect found.moments[0].weights[..3] == [one_vote * 2 / 3, one_vote * 4 / 3, 0]
 }
 
-test "a contest deals just those who tasted both recipes, in the order of their names" {
+test "a contest deals just those who tasted both recipes, those who differ first" {
   samples = [Sample { code: "100", recipe: "std" }, Sample { code: "200", recipe: "new" }]
   tasters = List.filled_by(27, i => Name("t{(i + 1).zero_pad(2)}"))
   var state = State()
@@ -55,6 +55,8 @@ test "a contest deals just those who tasted both recipes, in the order of their 
   found = contest(state.panel("gum"), ["200"], ["100"], 2)
   expect found.tasters == 25 and found.threshold == 18
   expect found.groups.map(group => group.control.tasters) == [3, 2, 2, 2, 2, 2, 2, 2, 2, 2, 2, 2]
-  expect found.groups[0].recipe.weight(0, 1) == 3 * one_vote
-  expect found.groups[1..].all(group => group.recipe.weight(0, 1) == 0)
+  expect found.groups[..3].all(group => group.recipe.weight(0, 1) == one_vote)
+  expect found.groups[3..].all(group => group.recipe.weight(0, 1) == 0)
+  expect dealing_order(state.panel("gum"), ["200"], ["100"])[..5]
+    == ["t02", "t15", "t27", "t04", "t05"]
 }

@@ -1,6 +1,7 @@
 // One taster's tastings of two recipes are paired first with first, and second with second, until
 // one recipe's run out.
 import ./tastings { Tasting }
+import ./terms { max_repeats, moment_count }
 
 // A recipe's tastings once those of every pair are exchanged. Its unpaired ones stay.
 pub spec fn swapped(own: [Tasting], other: [Tasting]) -> [Tasting] {
@@ -22,4 +23,54 @@ pub fn exchange(edit ours: List<Tasting>, edit theirs: List<Tasting>) {
 
     swap(edit ours[i], edit theirs[i])
   }
+}
+
+// Every number up to max_repeats divides this, so an average in these units isn't rounded.
+const one_moment = 720_720
+
+// At how many moments the two have different sensations.
+fn moments_apart(one: Tasting, other: Tasting) -> Int {
+  claim result == range_list(0, moment_count)
+    .count(moment => one.sensation_at(moment) != other.sensation_at(moment))
+
+  var apart = 0
+  for moment in 0..moment_count {
+    if one.sensation_at(moment) != other.sensation_at(moment) { apart += 1 }
+  }
+
+  apart
+}
+
+spec fn total_apart(ours: [Tasting], theirs: [Tasting]) -> Int {
+  range_list(0, min(ours.size, theirs.size)).sum(i => moments_apart(ours[i], theirs[i]))
+}
+
+pub spec fn average_apart(ours: [Tasting], theirs: [Tasting]) -> Int {
+  paired = min(ours.size, theirs.size)
+  if paired == 0 { 0 } else { total_apart(ours, theirs) * one_moment / paired }
+}
+
+// Returns the average number of moments at which a pair differs, in units of `one_moment`.
+pub fn distance(ours: [Tasting], theirs: [Tasting]) -> Int {
+  require 1 <= min(ours.size, theirs.size) <= max_repeats
+
+  claim result == average_apart(ours, theirs)
+  claim result * min(ours.size, theirs.size) == total_apart(ours, theirs) * one_moment
+
+  paired = min(ours.size, theirs.size)
+  var total = 0
+  for i in 0..paired { total += moments_apart(ours[i], theirs[i]) }
+
+  prove one_moment / paired * paired == one_moment
+  total * (one_moment / paired)
+}
+
+pub proof fn either_can_come_first(ours: [Tasting], theirs: [Tasting]) {
+  claim average_apart(ours, theirs) == average_apart(theirs, ours)
+
+  prove every i in 0..min(ours.size, theirs.size) {
+    moments_apart(ours[i], theirs[i]) == moments_apart(theirs[i], ours[i])
+  }
+
+  prove total_apart(ours, theirs) == total_apart(theirs, ours)
 }

@@ -132,11 +132,15 @@ def exchange_votes(first, second):
     return second, first
 
 
+def average_apart(first, second):
+    return mean(Fraction(sum(a != b for a, b in zip(stretch(*one), stretch(*other)))) for one, other in zip(first, second))
+
+
 def expected_verdict(sensations, control, recipe, exchange=exchange_pairs):
     """Returns the lines for one recipe named, searching every swap again in each round."""
     real = {each: (control.tastings[each], recipe.tastings[each]) for each in control.tastings.keys() & recipe.tastings.keys()}
     swapped = {each: exchange(*both) for each, both in real.items()}
-    tasters = sorted(real)
+    tasters = sorted(real, key=lambda each: (-average_apart(*real[each]), each))
     n = len(tasters)
     among = lambda tastings, side, some: Recipe("", sensations, {each: tastings[each][side] for each in some})
     threshold = among(real, 0, tasters).threshold

@@ -104,6 +104,80 @@ proof fn late_groups_are_empty(group: Int, tasters: [Name]) {
   claim hand(group, tasters).is_empty()
 }
 
+proof fn keys_settle_a_ranking(
+  one: [Name],
+  other: [Name],
+  tasters: [Name],
+  f: fn(Name) -> Int,
+  g: fn(Name) -> Int,
+) {
+  require are_ranked(one, tasters, f) and are_ranked(other, tasters, g)
+  require every taster: Name { f(taster) == g(taster) }
+
+  claim one == other
+
+  stable_sorts_agree(one, other, tasters, (a, b) => f(a) > f(b))
+}
+
+proof fn an_exchange_keeps_the_order(panel: Panel, first: [Code], second: [Code]) {
+  require dealing_order(panel, first, second) returns _
+    and dealing_order(panel, second, first) returns _
+
+  claim dealing_order(panel, first, second) == dealing_order(panel, second, first)
+
+  counted = tasters_of_both(panel, first, second)
+  prove counted == tasters_of_both(panel, second, first)
+  prove every taster: Name {
+    distance(panel, first, second, taster) == distance(panel, second, first, taster)
+  } by {
+    pairs.either_can_come_first(
+      saved_repeats(panel, first, taster),
+      saved_repeats(panel, second, taster),
+    )
+  }
+
+  keys_settle_a_ranking(
+    dealing_order(panel, first, second),
+    dealing_order(panel, second, first),
+    counted,
+    taster => distance(panel, first, second, taster),
+    taster => distance(panel, second, first, taster),
+  )
+}
+
+proof fn members_settle_a_group(
+  one: Group,
+  other: Group,
+  panel: Panel,
+  members: [Name],
+  recipe: [Code],
+  control: [Code],
+) {
+  require is_group_of(one, panel, members, recipe, control)
+    and is_group_of(other, panel, members, recipe, control)
+
+  claim one == other
+
+  votes_settle_a_tally(one.recipe, other.recipe)
+  votes_settle_a_tally(one.control, other.control)
+  votes_settle_a_tally(one.swapped_recipe, other.swapped_recipe)
+  votes_settle_a_tally(one.swapped_control, other.swapped_control)
+}
+
+proof fn votes_settle_a_tally(one: Tally, other: Tally) {
+  require one.tasters == other.tasters and every moment in 0..moment_count {
+    every sensation in 0..max_sensations {
+      one.moments[moment].weights[sensation] == other.moments[moment].weights[sensation]
+    }
+  }
+
+  claim one == other
+
+  prove every moment in 0..moment_count {
+    one.moments[moment].weights == other.moments[moment].weights
+  }
+}
+
 proof fn own_lengths_move(early: Panel, late: Panel, codes: [Code], taster: Name, phase: Phase) {
   require is_a_second_later(late, early)
 
