@@ -11,7 +11,7 @@
 5. A tasting that the server has confirmed is never lost or counted twice, and one that was cut short is never counted. Only `DISCARD` removes a tasting, and just the one that it names.
 6. Once a session has closed, its results never change.
 7. A booth can't do what only the panel leader may, and a stranger can't do anything.
-8. Luck alone rarely gets `different`: however often each recipe was tasted, and whatever was pressed, under 5% of the swaps would get it, had they been the real tastings.
+8. Luck alone rarely gets `different`: however often each recipe was tasted, and whatever was pressed, under 5% of the swaps would get it, had they been the real tastings and been dealt afresh.
 9. In a `VERDICT` with one recipe named, exchanging it with the control changes only the name on the verdict's line, also with unequal repeats.
 10. In a timing, an average is never below its shortest, or above its longest.
 11. If every press and stop comes one second later, each of a timing's wait figures is one second longer, and its mouthful figures are the same.

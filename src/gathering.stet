@@ -322,3 +322,79 @@ pub proof fn an_exchange_is_a_mirror(
     }
   }
 }
+
+// Whether `swapped` has what would have been saved, had that swap been the real tastings.
+pub spec fn is_swap_of(
+  swapped: Panel,
+  real: Panel,
+  recipe: [Code],
+  control: [Code],
+  swap: Int,
+) -> Bool {
+  order = dealing_order(real, recipe, control)
+  swapped.tasters() == real.tasters() and every taster: Name {
+    is_in_swap = order.find(taster) is some(seat) and contests.is_swapped(swap, seat % 12)
+    has_repeats_of(swapped, real, recipe, control, taster, is_in_swap)
+  }
+}
+
+spec fn has_repeats_of(
+  swapped: Panel,
+  real: Panel,
+  recipe: [Code],
+  control: [Code],
+  taster: Name,
+  is_in_swap: Bool,
+) -> Bool {
+  if is_in_swap {
+    saved_repeats(swapped, recipe, taster) == swapped_repeats(real, recipe, control, taster)
+      and saved_repeats(swapped, control, taster) == swapped_repeats(real, control, recipe, taster)
+  } else {
+    saved_repeats(swapped, recipe, taster) == saved_repeats(real, recipe, taster)
+      and saved_repeats(swapped, control, taster) == saved_repeats(real, control, taster)
+  }
+}
+
+// A swap's tastings, paired and dealt afresh, make just the contest that the swap stood for.
+pub proof fn a_swap_could_be_real(
+  swapped: Panel,
+  real: Panel,
+  recipe: [Code],
+  control: [Code],
+  buttons: SensationCount,
+  swap: Int,
+) {
+  require contest(real, recipe, control, buttons) returns _
+    and contest(swapped, recipe, control, buttons) returns _
+
+  (one, other) =
+    (contest(real, recipe, control, buttons), contest(swapped, recipe, control, buttons))
+
+  require 0 <= swap < one.swap_count() and is_swap_of(swapped, real, recipe, control, swap)
+
+  claim other.is_swap_of(one, swap)
+
+  a_swap_keeps_the_order(swapped, real, recipe, control, swap)
+  order = dealing_order(real, recipe, control)
+  prove order.all_distinct(taster => taster)
+  prove every i, group in one.groups {
+    other.groups[i] == group.after(contests.is_swapped(swap, i))
+  } by {
+    is_in_swap = contests.is_swapped(swap, i)
+    members = hand(i, order)
+    a_hand_has_its_seats(i, order)
+    prove every taster in members {
+      has_repeats_of(swapped, real, recipe, control, taster, is_in_swap)
+    }
+
+    a_swap_turns_a_group(group, swapped, real, members, recipe, control, is_in_swap)
+    members_settle_a_group(
+      other.groups[i],
+      group.after(is_in_swap),
+      swapped,
+      members,
+      recipe,
+      control,
+    )
+  }
+}

@@ -13,6 +13,7 @@ import ./access
 import ./blinding
 import ./booth
 import ./leader
+import ./luck
 import ./saving
 import ./state { database }
 import ./talk

@@ -74,3 +74,11 @@ pub proof fn either_can_come_first(ours: [Tasting], theirs: [Tasting]) {
 
   prove total_apart(ours, theirs) == total_apart(theirs, ours)
 }
+
+pub proof fn a_swap_keeps_the_distance(ours: [Tasting], theirs: [Tasting]) {
+  claim average_apart(swapped(ours, theirs), swapped(theirs, ours)) == average_apart(ours, theirs)
+
+  prove total_apart(swapped(ours, theirs), swapped(theirs, ours)) == total_apart(theirs, ours)
+
+  either_can_come_first(ours, theirs)
+}

@@ -145,6 +145,138 @@ proof fn an_exchange_keeps_the_order(panel: Panel, first: [Code], second: [Code]
   )
 }
 
+proof fn a_swap_keeps_the_order(
+  swapped: Panel,
+  real: Panel,
+  recipe: [Code],
+  control: [Code],
+  swap: Int,
+) {
+  require dealing_order(real, recipe, control) returns _
+    and dealing_order(swapped, recipe, control) returns _
+  require is_swap_of(swapped, real, recipe, control, swap)
+
+  claim dealing_order(swapped, recipe, control) == dealing_order(real, recipe, control)
+
+  prove every taster: Name {
+    times_tasted(swapped, recipe, taster) == times_tasted(real, recipe, taster)
+      and times_tasted(swapped, control, taster) == times_tasted(real, control, taster)
+      and distance(swapped, recipe, control, taster) == distance(real, recipe, control, taster)
+  } by {
+    pairs.a_swap_keeps_the_distance(
+      saved_repeats(real, recipe, taster),
+      saved_repeats(real, control, taster),
+    )
+  }
+
+  counted = tasters_of_both(real, recipe, control)
+  prove counted == tasters_of_both(swapped, recipe, control)
+  keys_settle_a_ranking(
+    dealing_order(swapped, recipe, control),
+    dealing_order(real, recipe, control),
+    counted,
+    taster => distance(swapped, recipe, control, taster),
+    taster => distance(real, recipe, control, taster),
+  )
+}
+
+proof fn a_hand_has_its_seats(group: Int, tasters: [Name]) {
+  require tasters.all_distinct(taster => taster)
+
+  claim every taster in hand(group, tasters) {
+    tasters.find(taster) is some(seat) and seat % 12 == group
+  }
+
+  if not tasters.is_empty() { a_hand_has_its_seats(group, tasters[..tasters.size - 1]) }
+}
+
+proof fn a_swap_turns_a_group(
+  group: Group,
+  swapped: Panel,
+  real: Panel,
+  members: [Name],
+  recipe: [Code],
+  control: [Code],
+  is_in_swap: Bool,
+) {
+  require is_group_of(group, real, members, recipe, control)
+  require every taster in members {
+    has_repeats_of(swapped, real, recipe, control, taster, is_in_swap)
+  }
+
+  claim is_group_of(group.after(is_in_swap), swapped, members, recipe, control)
+
+  after = group.after(is_in_swap)
+  if is_in_swap {
+    prove every taster in members {
+      swapped_repeats(swapped, recipe, control, taster) == saved_repeats(real, recipe, taster)
+        and swapped_repeats(swapped, control, recipe, taster)
+          == saved_repeats(real, control, taster)
+    }
+
+    same_repeats(
+      after.recipe,
+      members,
+      each => swapped_repeats(real, recipe, control, each),
+      each => saved_repeats(swapped, recipe, each),
+    )
+    same_repeats(
+      after.control,
+      members,
+      each => swapped_repeats(real, control, recipe, each),
+      each => saved_repeats(swapped, control, each),
+    )
+    same_repeats(
+      after.swapped_recipe,
+      members,
+      each => saved_repeats(real, recipe, each),
+      each => swapped_repeats(swapped, recipe, control, each),
+    )
+    same_repeats(
+      after.swapped_control,
+      members,
+      each => saved_repeats(real, control, each),
+      each => swapped_repeats(swapped, control, recipe, each),
+    )
+  } else {
+    same_repeats(
+      after.recipe,
+      members,
+      each => saved_repeats(real, recipe, each),
+      each => saved_repeats(swapped, recipe, each),
+    )
+    same_repeats(
+      after.control,
+      members,
+      each => saved_repeats(real, control, each),
+      each => saved_repeats(swapped, control, each),
+    )
+    same_repeats(
+      after.swapped_recipe,
+      members,
+      each => swapped_repeats(real, recipe, control, each),
+      each => swapped_repeats(swapped, recipe, control, each),
+    )
+    same_repeats(
+      after.swapped_control,
+      members,
+      each => swapped_repeats(real, control, recipe, each),
+      each => swapped_repeats(swapped, control, recipe, each),
+    )
+  }
+}
+
+proof fn same_repeats(
+  found: Tally,
+  tasters: [Name],
+  f: fn(Name) -> [Tasting],
+  g: fn(Name) -> [Tasting],
+) {
+  require is_tally_of(found, tasters, f) and every taster in tasters { f(taster) == g(taster) }
+
+  claim is_tally_of(found, tasters, g)
+}
+
 proof fn members_settle_a_group(
   one: Group,
   other: Group,
