@@ -190,8 +190,8 @@ def expected_verdict(sensations, control, recipe, exchange=exchange_pairs):
 
 # The server
 
-def start_server():
-    settings = {f"{role.upper()}_TOKENS": f"{role}:{token}" for role, token in TOKENS.items()}
+def start_server(**settings):
+    settings |= {f"{role.upper()}_TOKENS": f"{role}:{token}" for role, token in TOKENS.items()}
     command = [os.environ["PROGRAM"], "--listen", f"127.0.0.1:{PORT}"]
     server = subprocess.Popen(command, env=os.environ | settings, stdout=subprocess.PIPE)
     assert server.stdout.readline().startswith(b"listening")
@@ -210,9 +210,17 @@ class Client:
         assert all(reply.startswith("OK") for reply in replies), (lines[0], replies)
         return replies
 
+    def ask(self, request):
+        """Returns the lines of the reply, which may be a refusal."""
+        self.socket.sendall(f"{request}\n".encode())
+        first = self.replies.readline().rstrip("\n")
+        more = int(first.split()[1]) if first.startswith("OK ") else 0
+        return [first] + [self.replies.readline().rstrip("\n") for _ in range(more)]
+
     def read_listing(self, request):
-        [first] = self.do(request)
-        return [first] + [self.replies.readline().rstrip("\n") for _ in range(int(first.split()[1]))]
+        lines = self.ask(request)
+        assert lines[0].startswith("OK "), (request, lines)
+        return lines
 
 
 def stream(session, servings):
