@@ -2,7 +2,7 @@
 """Fills a server that has 64 MB with tastings, and then asks it for a verdict."""
 import random
 
-from panel import Client, start_server
+from panel import Client, restart_server, start_server
 
 SENSATIONS = ["crunchy", "sweet", "bitter", "salty"]
 TASTERS = [f"t{i:03}" for i in range(1, 501)]
@@ -24,12 +24,6 @@ def fill(rng):
     raise AssertionError("the memory never filled up")
 
 
-def restart(server, memory):
-    server.kill()
-    server.wait()
-    return start_server(STET_MEMORY=memory)
-
-
 def main():
     server = start_server(STET_MEMORY="64M")
     try:
@@ -42,7 +36,7 @@ def main():
         for memory in ["64M", "1G"]:
             replies.append(Client("leader").ask("VERDICT full std new"))
             assert Client("leader").ask("PROGRESS full") == progress
-            server = restart(server, memory)
+            server = restart_server(server, STET_MEMORY=memory)
 
         listing = Client("leader").read_listing("VERDICT full std new")
         assert all(reply in [listing, ["ERR busy"]] for reply in replies), replies

@@ -198,6 +198,12 @@ def start_server(**settings):
     return server
 
 
+def restart_server(server, **settings):
+    server.kill()
+    server.wait()
+    return start_server(**settings)
+
+
 class Client:
     def __init__(self, role):
         self.socket = socket.create_connection(("127.0.0.1", PORT), timeout=120)
@@ -285,9 +291,7 @@ def main():
         for i in range(4):
             reports |= run_session(rng, f"equal{i}", 12 - 2 * i, 4, 1 + i, attendance=1)
 
-        server.kill()
-        server.wait()
-        server = start_server()
+        server = restart_server(server)
         leader = Client("leader")
         for request, expected in reports.items():
             found = leader.read_listing(request)
