@@ -16,6 +16,7 @@
 10. In a timing, an average is never below its shortest, or above its longest.
 11. If every press and stop comes one second later, each of a timing's wait figures is one second longer, and its mouthful figures are the same.
 12. With at most 12 tasters, who each tasted both recipes equally often, a verdict is what it would be if a swap just exchanged their votes.
+13. A report that runs out of memory gets `ERR busy`, with no part of a listing. The server loses nothing, and keeps serving.
 
 ## Other rules
 - Of two presses in the same millisecond, the second counts.

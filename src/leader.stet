@@ -1,6 +1,7 @@
 // Carries out the panel leader's requests.
 import cores
-import ./protocol { LeaderRequest, listing, Query }
+import tasks
+import ./protocol { LeaderRequest, listing, Query, Reply }
 import ./rejection { Rejection }
 import ./reports
 import ./saving
@@ -8,7 +9,7 @@ import ./sessions { Session }
 import ./state { Change, database, Panel, State }
 
 // Returns the reply, once any change is on disk.
-pub fn respond(request: LeaderRequest) -> Text {
+pub fn respond(request: LeaderRequest) -> Reply {
   // A change is only confirmed once it's on disk.
   claim if succeeds and request is not :query(_) { saving.save returned _ }
 
@@ -21,12 +22,26 @@ pub fn respond(request: LeaderRequest) -> Text {
   }
 }
 
-fn look_up(query: Query) -> Text {
+// The work is isolated, so that if it runs out of memory, the connection is left to say so.
+fn look_up(query: Query) -> Reply {
   state = database.state()
-  if query is not :report(_, _) { return answer(state, query) }
+  lines = tasks.isolated(() => {
+    text = if query is :report(_, _) {
+      // A large report takes a while, and booths in other sessions mustn't wait for it.
+      cores.compute(() => answer(state, query)) else fail Rejection.busy
+    } else {
+      answer(state, query)
+    }
 
-  // A large report takes a while, and booths in other sessions mustn't wait for it.
-  cores.compute(() => answer(state, query)) else fail Rejection.busy
+    Frozen.of(text + "\n")
+  }) catch tasks.StopReport(stop) {
+    match stop.reason {
+      :memory | :canceled | :shutdown => fail Rejection.busy
+      :panic | :cpu => panic("a query was stopped: {stop}")
+    }
+  }
+
+  :listing(lines)
 }
 
 pub fn answer(state: State, query: Query) -> Text {
@@ -45,9 +60,9 @@ pub fn answer(state: State, query: Query) -> Text {
   }
 }
 
-fn confirm(change: Change) -> Text {
+fn confirm(change: Change) -> Reply {
   saving.save(change)
-  "OK"
+  :line("OK")
 }
 
 fn session_lines(state: State) -> List<Text> {

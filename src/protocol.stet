@@ -29,6 +29,10 @@ pub type Report =
 
 pub type BoothRequest = start(Serving) | press(at: Elapsed, sensation: Name) | stop(at: Elapsed)
 
+// A listing ends with its newline, and is Frozen, so that sending it takes no copy. There may be no
+// memory left for one.
+pub type Reply = line(Text) | listing(Frozen<Text>)
+
 // A listing's first line has the number of lines that follow, and then any remarks.
 pub fn listing(lines: [Text], remarks: Str = "") -> Text {
   claim result == "OK " + signed_decimal(lines.size) + remarks + lines.flat_map(line => "\n" + line)

@@ -2,7 +2,7 @@
 // a refusal can't quote a recipe's name.
 pub type Rejection =
   | denied  // The sign-in failed, or the command isn't for this role.
-  | busy    // Try again later.
+  | busy    // The server is short of memory or of connections. Try again later.
   | unknown_command
   | bad_argument  // An argument is missing, extra, malformed or out of range.
   | duplicate     // A list has the same sensation, code or recipe twice.

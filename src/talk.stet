@@ -5,7 +5,7 @@ import server/listener
 import ./access { Role }
 import ./booth { Booth }
 import ./leader
-import ./protocol
+import ./protocol { Reply }
 import ./rejection { Rejection }
 import ./saving
 
@@ -41,19 +41,22 @@ pub fn handle_connection(edit connection: listener.Connection, tokens: access.To
       match e {
         // The client may be speaking another protocol, so its later lines mustn't run as commands.
         Rejection(:unknown_command) => return connection.send("ERR unknown_command\n")
-        Rejection(reason) => "ERR {reason.name}"
+        Rejection(reason) => :line("ERR {reason.name}")
         error.Error(failure) => {
           Log.line("can't save a change: {failure}")
-          if failure.had_no_effect() { "ERR not_saved" } else { "ERR maybe_saved" }
+          :line(if failure.had_no_effect() { "ERR not_saved" } else { "ERR maybe_saved" })
         }
       }
     }
 
-    connection.send("{reply}\n")
+    match reply {
+      :line(text) => connection.send("{text}\n")
+      :listing(lines) => connection.send(lines)
+    }
   }
 }
 
-fn respond(role: Role, edit station: Booth, line: [u8]) -> Text {
+fn respond(role: Role, edit station: Booth, line: [u8]) -> Reply {
   claim if role is not :leader { leader.respond never called }
 
   // A booth can only add tastings, and only the leader's DISCARD of a tasting removes it.
@@ -69,7 +72,7 @@ fn respond(role: Role, edit station: Booth, line: [u8]) -> Text {
 
   match (role, protocol.parse(line)) {
     (:leader, :leader(request)) => leader.respond(request)
-    (:booth, :booth(request)) => station.respond(request)
+    (:booth, :booth(request)) => :line(station.respond(request))
     (:leader, :booth(_)) | (:booth, :leader(_)) => fail Rejection.denied
   }
 }
