@@ -800,6 +800,21 @@ test "a timing gives the average and the extremes, and a later start only length
   })
 }
 
+test "the extremes show when a percent of the average mouthful isn't the time of a press" {
+  with_server(() => {
+    open_session("uneven", "100=std", 12)
+    for number in 1..=12 {
+      lines = "PRESS 0 crunchy\nPRESS 8000 bitter\nSTOP {if number <= 6 { 10_000 } else { 30_000 }}"
+      expect send("booth", "START uneven {taster_name(number)} 100\n{lines}").ends_with("OK")
+    }
+
+    expect close_and_time("uneven", "std")
+      .ends_with("mouthful average=20.00 shortest=10.00 longest=30.00")
+    expect send("leader", "SEQUENCE uneven std")
+      == "OK 2 tasters=12 threshold=7\n0 27 crunchy\n80 100 bitter"
+  })
+}
+
 test "a timing covers all of a recipe's codes" {
   with_server(() => {
     open_session("twice", "100=std,101=std", 2)
