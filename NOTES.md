@@ -1,7 +1,7 @@
 # Notes
 
 ## Open questions
-**Should a `TIMING` average count each taster once, or each tasting once?** Its ticket takes the figures "over the recipe's saved tastings", but a plain average of those would break rule 2, and SPEC.md's "repeat tastings give nobody extra weight". So each taster counts once. The two only differ when some people tasted the recipe more often than others, which none of the ticket's cases has. If one taster takes 10 seconds twice and another takes 40 once, the average is 25.00, where a plain one would be 20.00. To have the plain one, rule 2 needs an exception.
+None.
 
 ## Rules that must always hold
 1. A taster has at most one dominant sensation at any moment, and it's the one that they pressed last.
@@ -9,7 +9,7 @@
 3. A sensation is reported only when it clears the chance threshold. In a verdict, that's among the tasters who tasted both recipes.
 4. Until a session closes, nobody, not even the leader who gave them, learns its recipes' names from the server, or which of its codes share a recipe.
 5. A tasting that the server has confirmed is never lost or counted twice, and one that was cut short is never counted. Only `DISCARD` removes a tasting, and just the one that it names.
-6. Once a session has closed, its results never change.
+6. Once a session has closed, its results never change. That doesn't bar mending the method, and a mended report applies to closed sessions too.
 7. A booth can't do what only the panel leader may, and a stranger can't do anything.
 8. Luck alone rarely gets `different`: however often each recipe was tasted, and whatever was pressed, under 5% of the swaps would get it, had they been the real tastings and been dealt afresh.
 9. In a `VERDICT` with one recipe named, exchanging it with the control changes only the name on the verdict's line, also with unequal repeats.
@@ -39,3 +39,7 @@ These are limits that the owner has accepted:
 - `SEQUENCE`, `SHARES` and `COMPARE` don't allow for making their tests many times. In 200 sessions of 12 tasters pressing 8 buttons at random, six times a mouthful, `SEQUENCE` listed something in 79% and `COMPARE` in 54%. With 30 tasters it was 99% and 80%, and half of the sequences had a stretch of 10 moments or more.
 - A mouthful begins at its first press. Only `TIMING` shows the wait before that, and it tests nothing. So a sensation that arrives at once in one recipe, and after 18 of 20 seconds in another, is no difference to `COMPARE` or `VERDICT` if nothing was pressed before it.
 - A tasting has no id beyond its session, taster and code, so a repeated request can't be told from a new one. README.md says what that means for `DISCARD`.
+- `PROGRESS` doesn't show a tasting that's under way, so the leader gets no warning that `CLOSE` will lose it. A session can't be reopened.
+- A recipe that's mistyped in `OPEN` can't be seen until the close, or ever mended. With `100=std,101=sdt`, no report can join the two codes' tastings.
+- A sensation that's held for under a hundredth of the mouthful can be missed, even if everyone pressed it. Five seconds of bitter at the start of a 20-minute chew isn't in `SEQUENCE`, `COMPARE` or `VERDICT`.
+- If the server is killed, and its journal is then cut short, as by a bad copy, it starts without the lost changes, and the log speaks only of torn bytes. That can lose a confirmed tasting, or reopen a closed session. After a clean stop, it refuses such a journal.
