@@ -383,6 +383,8 @@ pub proof fn a_swap_could_be_real(
     is_in_swap = contests.is_swapped(swap, i)
     members = hand(i, order)
     a_hand_has_its_seats(i, order)
+
+    // A group's members are all in the swap, or none is.
     prove every taster in members {
       has_repeats_of(swapped, real, recipe, control, taster, is_in_swap)
     }

@@ -17,12 +17,7 @@ pub spec fn swapped(own: [Tasting], other: [Tasting]) -> [Tasting] {
 pub fn exchange(edit ours: List<Tasting>, edit theirs: List<Tasting>) {
   claim ours == swapped(old ours, old theirs) and theirs == swapped(old theirs, old ours)
 
-  for i in 0..min(ours.size, theirs.size) {
-    invariant ours == (old theirs)[..i] + (old ours)[i..]
-    invariant theirs == (old ours)[..i] + (old theirs)[i..]
-
-    swap(edit ours[i], edit theirs[i])
-  }
+  for i in 0..min(ours.size, theirs.size) { swap(edit ours[i], edit theirs[i]) }
 }
 
 // Every number up to max_repeats divides this, so an average in these units isn't rounded.

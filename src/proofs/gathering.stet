@@ -28,8 +28,6 @@ proof fn tasters_add_up(
     group.recipe.tasters == hand(i, tasters).size and group.is_even()
   }
 
-  prove every i, group in groups { group.recipe.tasters == hand(i, tasters).sum(_ => 1) }
-
   each_is_dealt_once(tasters, _ => 1)
   prove range_list(0, groups.size).sum(i => groups[i].recipe.tasters) == tasters.size
 }
@@ -208,12 +206,6 @@ proof fn a_swap_turns_a_group(
 
   after = group.after(is_in_swap)
   if is_in_swap {
-    prove every taster in members {
-      swapped_repeats(swapped, recipe, control, taster) == saved_repeats(real, recipe, taster)
-        and swapped_repeats(swapped, control, recipe, taster)
-          == saved_repeats(real, control, taster)
-    }
-
     same_repeats(
       after.recipe,
       members,
@@ -289,25 +281,6 @@ proof fn members_settle_a_group(
     and is_group_of(other, panel, members, recipe, control)
 
   claim one == other
-
-  votes_settle_a_tally(one.recipe, other.recipe)
-  votes_settle_a_tally(one.control, other.control)
-  votes_settle_a_tally(one.swapped_recipe, other.swapped_recipe)
-  votes_settle_a_tally(one.swapped_control, other.swapped_control)
-}
-
-proof fn votes_settle_a_tally(one: Tally, other: Tally) {
-  require one.tasters == other.tasters and every moment in 0..moment_count {
-    every sensation in 0..max_sensations {
-      one.moments[moment].weights[sensation] == other.moments[moment].weights[sensation]
-    }
-  }
-
-  claim one == other
-
-  prove every moment in 0..moment_count {
-    one.moments[moment].weights == other.moments[moment].weights
-  }
 }
 
 proof fn own_lengths_move(early: Panel, late: Panel, codes: [Code], taster: Name, phase: Phase) {
