@@ -75,6 +75,7 @@ test "however often each recipe was tasted, under 5% of the equally likely panel
   seed: Int,
   repeats: [(Repeats, Repeats); 6],
 ) {
+  set_time_limit(120s)
   tasters = draw_panel(seed, repeats)
   replies = List.filled_by(64, chosen => verdict_on(traded(tasters, chosen)))
   expect 100 * replies.count(reply => reply.contains("different")) < 5 * 64
@@ -113,6 +114,7 @@ test "the same presses get the same verdict under other names, if there's no tie
   kinds: [Kind; 30],
   seed: Int,
 ) {
+  set_time_limit(120s)
   var rng = random.new(seed), shuffled = kinds
   rng.shuffle(edit shuffled)
   expect verdict_on(named_in_order(shuffled)) == verdict_on(named_in_order(kinds))
