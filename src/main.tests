@@ -8,7 +8,11 @@ with scenarios
 
 const leader_token = "leader-0123456789abcdef"
 const booth_token = "booth-0123456789abcdef"
-const open_crisps = "OPEN crisps crunchy,sweet,bitter,salty 417=classic,862=light,305=classic"
+
+const buttons = "crunchy,sweet,bitter,salty"
+const crisps_samples = "417=classic,862=light,305=classic"
+const open_crisps = "OPEN crisps {buttons} {crisps_samples}"
+const panel: List<Text> = ["ann", "bo", "cy", "di", "ed", "flo"]
 
 fn with_server(scenario: fn()) {
   scenarios.run(
@@ -35,23 +39,45 @@ fn sign_in_leader(connection: Str) {
 
 fn sign_in_booth(connection: Str) { expect send(connection, "LOGIN booth {booth_token}") == "OK" }
 
-// Opens the session "crisps", and signs in the connections "leader" and "booth".
-fn with_session(scenario: fn()) {
+// Opens a session, enrolls its tasters, and leaves the connections "leader" and "booth" signed in.
+fn with_session(session: Str, samples: Str, tasters: [Text], scenario: fn()) {
   with_server(() => {
     sign_in_leader("leader")
     sign_in_booth("booth")
-    expect send("leader", "{open_crisps}\nENROLL crisps ann,bo,cy,di,ed,flo") == "OK\nOK"
+    expect send("leader", "OPEN {session} {buttons} {samples}") == "OK"
+    expect send("leader", "ENROLL {session} {tasters.join(",")}") == "OK"
     scenario()
   })
 }
 
-// Streams a whole tasting, in which the sensations get a second each. Returns the reply to its
-// stop.
-fn taste(connection: Str, taster: Str, code: Str, sensations: [Str]) -> Text {
-  var lines = "START crisps {taster} {code}"
-  for second, sensation in sensations { lines.add("\nPRESS {second * 1_000} {sensation}") }
-  replies = send(connection, "{lines}\nSTOP {sensations.size * 1_000}")
-  replies.lines().get(sensations.size + 1) else "no reply"
+fn with_crisps(scenario: fn()) { with_session("crisps", crisps_samples, panel, scenario) }
+
+// The tasters t01, t02 and so on, from the first number to the last.
+fn numbered(first: Int, last: Int) -> List<Text> {
+  List.filled_by(last - first + 1, i => "t{(first + i).zero_pad(2)}")
+}
+
+fn hold(sensation: Str) -> Text { "PRESS 0 {sensation}" }
+
+const usual_stop = 10_000
+
+// Streams a whole tasting on the connection "booth". Returns the reply to its stop.
+fn taste(session: Str, taster: Str, code: Str, presses: Str, stop: Int = usual_stop) -> Text {
+  request = "START {session} {taster} {code}\n{presses}\nSTOP {stop}"
+  send("booth", request).lines().get(request.lines().size - 1) else "no reply"
+}
+
+// Each of these tasters tastes the code in the same way.
+data Row { code: Text, tasters: List<Text>, presses: Text, stop: Int = usual_stop }
+
+fn taste_and_close(session: Str, rows: [Row]) {
+  for row in rows {
+    for taster in row.tasters {
+      expect taste(session, taster, row.code, row.presses, row.stop) == "OK"
+    }
+  }
+
+  expect send("leader", "CLOSE {session}") == "OK"
 }
 
 fn has_tasted(connection: Str, taster: Str, code: Str) -> Bool {
@@ -151,7 +177,7 @@ test "a session's recipes are hidden until it closes, even from the leader" {
 // ## Tastings
 
 test "a booth streams a tasting, which is saved once" {
-  with_session(() => {
+  with_crisps(() => {
     expect send("booth", "START crisps ann 417") == "OK crunchy,sweet,bitter,salty"
     for line in ["PRESS 800 crunchy", "PRESS 5200 salty", "STOP 9000"] {
       expect send("booth", line) == "OK"
@@ -159,12 +185,12 @@ test "a booth streams a tasting, which is saved once" {
 
     expect send("booth", "STOP 9000") == "ERR not_started"
     expect has_tasted("booth", "ann", "417")
-    expect taste("booth", "ann", "305", ["sweet"]) == "OK"
+    expect taste("crisps", "ann", "305", hold("sweet")) == "OK"
   })
 }
 
 test "a tasting needs a booth, and a known session, taster and code" {
-  with_session(() => {
+  with_crisps(() => {
     expect send("leader", "START crisps ann 417") == "ERR denied"
     expect send("booth", "START gum ann 417") == "ERR no_such_session"
     expect send("booth", "START crisps anne 417") == "ERR no_such_taster"
@@ -173,7 +199,7 @@ test "a tasting needs a booth, and a known session, taster and code" {
 }
 
 test "any refusal abandons the tasting, so that none is saved with a gap" {
-  with_session(() => {
+  with_crisps(() => {
     (slip, reason) = each(
       ("PRESS 900 sour", "no_such_sensation"),
       ("PRESS 100 sweet", "out_of_order"),
@@ -188,7 +214,7 @@ test "any refusal abandons the tasting, so that none is saved with a gap" {
 }
 
 test "a new start abandons the tasting under way" {
-  with_session(() => {
+  with_crisps(() => {
     _ = send("booth", "START crisps ann 417\nPRESS 500 crunchy\nSTART crisps bo 417")
     expect send("booth", "STOP 900") == "ERR empty_tasting"
     expect not has_tasted("booth", "ann", "417") and not has_tasted("booth", "bo", "417")
@@ -196,19 +222,19 @@ test "a new start abandons the tasting under way" {
 }
 
 test "a tasting that's cut short isn't saved" {
-  with_session(() => {
+  with_crisps(() => {
     _ = send("booth", "START crisps ann 417\nPRESS 500 crunchy")
     _ = write_bytes("booth", "STOP 90", 1s)  // The rest of "STOP 9000" never arrives.
     close("booth")
 
     sign_in_booth("booth")
-    expect taste("booth", "ann", "417", ["sweet"]) == "OK"
+    expect taste("crisps", "ann", "417", hold("sweet")) == "OK"
   })
 }
 
 test "a closed session takes nothing more, but still says what was saved" {
-  with_session(() => {
-    expect taste("booth", "ann", "417", ["sweet"]) == "OK"
+  with_crisps(() => {
+    expect taste("crisps", "ann", "417", hold("sweet")) == "OK"
     _ = send("booth", "START crisps bo 417\nPRESS 500 crunchy")
     expect send("leader", "CLOSE crisps\nENROLL crisps gus") == "OK\nERR session_closed"
     expect send("booth", "STOP 900\nSTART crisps cy 417")
@@ -218,7 +244,7 @@ test "a closed session takes nothing more, but still says what was saved" {
 }
 
 test "a list of tasters is enrolled whole or not at all, up to 500" {
-  with_session(() => {
+  with_crisps(() => {
     crowd = List.filled_by(493, i => "taster-{i}").join(",")
     expect send("leader", "ENROLL crisps {crowd}") == "OK"
     expect send("leader", "ENROLL crisps gus,hal") == "ERR too_many"
@@ -228,7 +254,7 @@ test "a list of tasters is enrolled whole or not at all, up to 500" {
 }
 
 test "when two booths send the same serving at once, one is saved" {
-  with_session(() => {
+  with_crisps(() => {
     sign_in_booth("other")
     for booth in ["booth", "other"] { _ = send(booth, "START crisps ann 417\nPRESS 0 sweet") }
     replies =
@@ -238,18 +264,18 @@ test "when two booths send the same serving at once, one is saved" {
 }
 
 test "a booth is told when the disk is full, and can send its tasting again" {
-  with_session(() => {
+  with_crisps(() => {
     set_disk_fault(:full)
-    expect taste("booth", "ann", "417", ["sweet"]) == "ERR not_saved"
+    expect taste("crisps", "ann", "417", hold("sweet")) == "ERR not_saved"
     set_disk_fault(:ok)
-    expect taste("booth", "ann", "417", ["sweet"]) == "OK"
+    expect taste("crisps", "ann", "417", hold("sweet")) == "OK"
   })
 }
 
 // This runs many times, with a crash, a power loss or a disk fault at each write and sync in turn.
 test "whatever fails, a confirmed tasting is kept" {
-  with_session(() => {
-    reply = simulate(() => taste("booth", "ann", "417", ["crunchy", "sweet"]))
+  with_crisps(() => {
+    reply = simulate(() => taste("crisps", "ann", "417", "PRESS 0 crunchy\nPRESS 1000 sweet"))
     sign_in_booth("later")
     if reply == "OK" { expect has_tasted("later", "ann", "417") }
     if reply == "ERR not_saved" { expect not has_tasted("later", "ann", "417") }
@@ -257,7 +283,7 @@ test "whatever fails, a confirmed tasting is kept" {
 }
 
 test "whatever fails while two booths send the same serving, neither is wrongly told it's saved" {
-  with_session(() => {
+  with_crisps(() => {
     sign_in_booth("other")
     for booth in ["booth", "other"] { _ = send(booth, "START crisps ann 417\nPRESS 0 sweet") }
     replies = simulate(() => tasks.map(["booth", "other"], booth => send(booth, "STOP 9")))
@@ -275,10 +301,10 @@ test "whatever fails while two booths send the same serving, neither is wrongly 
 // ## Running a session
 
 test "the leader sees who has tasted which codes, in this session alone" {
-  with_session(() => {
+  with_crisps(() => {
     expect send("leader", "OPEN crisps-2 a,b 417=classic\nENROLL crisps-2 bo") == "OK\nOK"
     for (taster, code) in [("bo", "862"), ("ed", "417"), ("bo", "305")] {
-      expect taste("booth", taster, code, ["sweet"]) == "OK"
+      expect taste("crisps", taster, code, hold("sweet")) == "OK"
     }
 
     expect send("leader", "PROGRESS crisps") == "OK 6\nann\nbo 305 862\ncy\ndi\ned 417\nflo"
@@ -288,21 +314,21 @@ test "the leader sees who has tasted which codes, in this session alone" {
 }
 
 test "a spoiled tasting can be discarded and done again, until the session closes" {
-  with_session(() => {
+  with_crisps(() => {
     expect send("leader", "DISCARD crisps ann 417") == "ERR no_such_tasting"
-    expect taste("booth", "ann", "417", ["sweet"]) == "OK"
+    expect taste("crisps", "ann", "417", hold("sweet")) == "OK"
     expect send("leader", "DISCARD crisps ann 417") == "OK"
-    expect taste("booth", "ann", "417", ["salty"]) == "OK"
+    expect taste("crisps", "ann", "417", hold("salty")) == "OK"
     expect send("leader", "CLOSE crisps\nDISCARD crisps ann 417") == "OK\nERR session_closed"
   })
 }
 
 test "a discard leaves the same taster's, code's and session's other tastings" {
-  with_session(() => {
+  with_crisps(() => {
     expect send("leader", "OPEN crisps-2 a,b 417=classic\nENROLL crisps-2 ann") == "OK\nOK"
     expect send("booth", "START crisps-2 ann 417\nPRESS 0 a\nSTOP 9") == "OK a,b\nOK\nOK"
     for (taster, code) in [("ann", "417"), ("ann", "305"), ("bo", "417")] {
-      expect taste("booth", taster, code, ["sweet"]) == "OK"
+      expect taste("crisps", taster, code, hold("sweet")) == "OK"
     }
 
     expect send("leader", "DISCARD crisps ann 417") == "OK"
@@ -319,11 +345,8 @@ test "whatever fails, the leader's change is kept if it's confirmed, and not if 
     ("DISCARD crisps ann 417", "OK 1\ncrisps open", "OK 1\nann"),
     ("CLOSE crisps", "OK 1\ncrisps closed", "OK 1\nann 417"),
   )
-  with_server(() => {
-    sign_in_leader("leader")
-    sign_in_booth("booth")
-    expect send("leader", "{open_crisps}\nENROLL crisps ann") == "OK\nOK"
-    expect taste("booth", "ann", "417", ["sweet"]) == "OK"
+  with_session("crisps", crisps_samples, ["ann"], () => {
+    expect taste("crisps", "ann", "417", hold("sweet")) == "OK"
     unchanged = send("leader", "SESSIONS\nPROGRESS crisps")
     changed = "{sessions_after}\n{progress_after}"
 
@@ -343,14 +366,18 @@ test "whatever fails, the leader's change is kept if it's confirmed, and not if 
 
 // ## Results
 
-const panel: [Str] = ["ann", "bo", "cy", "di", "ed", "flo"]
+// The presses that hold each of these for a quarter of the usual mouthful.
+fn in_quarters(held: [Str; 4]) -> Text {
+  List.filled_by(4, i => "PRESS {i * usual_stop / 4} {held[i]}").join("\n")
+}
 
 test "the leader reads a recipe's sequence and shares, which a restart doesn't change" {
-  with_session(() => {
+  with_crisps(() => {
     for seat, taster in panel {
       middle = ["sweet", "bitter", "salty"][seat % 3]
       last = if taster == "flo" { "bitter" } else { "salty" }
-      expect taste("booth", taster, "417", ["crunchy", "crunchy", middle, last]) == "OK"
+      expect taste("crisps", taster, "417", in_quarters(["crunchy", "crunchy", middle, last]))
+        == "OK"
     }
 
     expect send("leader", "CLOSE crisps") == "OK"
@@ -372,11 +399,13 @@ test "the leader reads a recipe's sequence and shares, which a restart doesn't c
 }
 
 test "the leader reads where two recipes part ways" {
-  with_session(() => {
+  with_crisps(() => {
     for taster in panel {
-      expect taste("booth", taster, "417", ["crunchy", "crunchy", "salty", "salty"]) == "OK"
+      expect taste("crisps", taster, "417", in_quarters(["crunchy", "crunchy", "salty", "salty"]))
+        == "OK"
       if taster == "flo" { continue }
-      expect taste("booth", taster, "862", ["crunchy", "sweet", "salty", "bitter"]) == "OK"
+      expect taste("crisps", taster, "862", in_quarters(["crunchy", "sweet", "salty", "bitter"]))
+        == "OK"
     }
 
     expect send("leader", "CLOSE crisps") == "OK"
@@ -390,16 +419,16 @@ test "the leader reads where two recipes part ways" {
 }
 
 test "the threshold follows the session's own number of sensations, pressed or not" {
-  (buttons, report) = each(
+  (count, report) = each(
     (2, "OK 0 tasters=3 threshold=4"),
     (3, "OK 1 tasters=3 threshold=3\n0 100 s2"),
     (20, "OK 1 tasters=3 threshold=2\n0 100 s19"),
   )
-  with_session(() => {
-    sensations = List.filled_by(buttons, i => "s{i}").join(",")
+  with_crisps(() => {
+    sensations = List.filled_by(count, i => "s{i}").join(",")
     expect send("leader", "OPEN gum {sensations} 417=classic\nENROLL gum ann,bo,cy") == "OK\nOK"
     for taster in panel[..3] {
-      _ = send("booth", "START gum {taster} 417\nPRESS 0 s{buttons - 1}\nSTOP 9")
+      expect taste("gum", taster, "417", hold("s{count - 1}")) == "OK"
     }
 
     expect send("leader", "CLOSE gum\nSEQUENCE gum classic") == "OK\n{report}"
@@ -407,26 +436,26 @@ test "the threshold follows the session's own number of sensations, pressed or n
 }
 
 test "keen tasters can't carry a sensation by tasting a recipe under both of its codes" {
-  with_session(() => {
+  with_crisps(() => {
     for taster in panel[..3] {
-      for code in ["417", "305"] { expect taste("booth", taster, code, ["bitter"]) == "OK" }
+      for code in ["417", "305"] { expect taste("crisps", taster, code, hold("bitter")) == "OK" }
     }
 
-    for taster in panel[3..] { expect taste("booth", taster, "417", ["sweet"]) == "OK" }
+    for taster in panel[3..] { expect taste("crisps", taster, "417", hold("sweet")) == "OK" }
     expect send("leader", "CLOSE crisps\nSEQUENCE crisps classic")
       == "OK\nOK 0 tasters=6 threshold=4"
   })
 }
 
 test "while a session is open, a right guess at a recipe gets the same reply as a wrong one" {
-  with_session(() => {
+  with_crisps(() => {
     request = "{each("SEQUENCE crisps", "SHARES crisps", "COMPARE crisps light")} {each("classic", "deluxe")}"
     expect send("leader", request) == "ERR session_open"
   })
 }
 
 test "a tasting that races the close is counted just if it's confirmed" {
-  with_session(() => {
+  with_crisps(() => {
     _ = send("booth", "START crisps ann 417\nPRESS 0 sweet")
     (stop, report) = simulate(
       only: [],
@@ -444,7 +473,7 @@ test "a tasting that races the close is counted just if it's confirmed" {
 }
 
 test "whatever fails around the close, a report that has been read never changes" {
-  with_session(() => {
+  with_crisps(() => {
     sign_in_leader("reader")
     _ = send("booth", "START crisps ann 417\nPRESS 0 sweet")
     (stop, _, report) = simulate(
@@ -470,35 +499,11 @@ test "whatever fails around the close, a report that has been read never changes
 const plain = "PRESS 0 crunchy"
 const bitter = "PRESS 0 crunchy\nPRESS 5000 bitter"
 
-fn taster_name(number: Int) -> Text { "t{number.zero_pad(2)}" }
-
-fn open_session(session: Str, samples: Str, tasters: Size) {
-  sign_in_leader("leader")
-  sign_in_booth("booth")
-  names = List.filled_by(tasters, i => taster_name(i + 1)).join(",")
-  expect send("leader", "OPEN {session} crunchy,sweet,bitter,salty {samples}") == "OK"
-  expect send("leader", "ENROLL {session} {names}") == "OK"
-}
-
-// Runs a session up to its close. Each row has a code, the first and last of the tasters who taste
-// it, and their presses.
-fn run_session(session: Str, samples: Str, tasters: Size, rows: [(Int, Int, Int, Str)]) {
-  open_session(session, samples, tasters)
-  for (code, first, last, presses) in rows {
-    for number in first..=last {
-      replies = send("booth", "START {session} {taster_name(number)} {code}\n{presses}\nSTOP 10000")
-      expect replies.ends_with("OK")
-    }
-  }
-
-  expect send("leader", "CLOSE {session}") == "OK"
-}
-
 test "a verdict lists smaller differences after larger ones, either way round and after a restart" {
-  with_server(() => {
-    run_session("crisps", "417=classic,862=light", 6, [
-      (417, 1, 6, "PRESS 0 crunchy\nPRESS 6000 salty"),
-      (862, 1, 6, "PRESS 0 crunchy\nPRESS 4000 bitter"),
+  with_session("crisps", "417=classic,862=light", numbered(1, 6), () => {
+    taste_and_close("crisps", [
+      Row { code: "417", tasters: numbered(1, 6), presses: "PRESS 0 crunchy\nPRESS 6000 salty" },
+      Row { code: "862", tasters: numbered(1, 6), presses: "PRESS 0 crunchy\nPRESS 4000 bitter" },
     ])
     rest = """
       different tasters=6 threshold=4 p=0.0313
@@ -517,13 +522,13 @@ test "a verdict lists smaller differences after larger ones, either way round an
 }
 
 test "a verdict sees six of twenty tasters change, which a comparison doesn't" {
-  with_server(() => {
-    run_session("paired", "100=std,200=new", 20, [
-      (100, 1, 15, plain),
-      (100, 16, 20, bitter),
-      (200, 1, 6, bitter),
-      (200, 7, 15, plain),
-      (200, 16, 20, bitter),
+  with_session("paired", "100=std,200=new", numbered(1, 20), () => {
+    taste_and_close("paired", [
+      Row { code: "100", tasters: numbered(1, 15), presses: plain },
+      Row { code: "100", tasters: numbered(16, 20), presses: bitter },
+      Row { code: "200", tasters: numbered(1, 6), presses: bitter },
+      Row { code: "200", tasters: numbered(7, 15), presses: plain },
+      Row { code: "200", tasters: numbered(16, 20), presses: bitter },
     ])
     expect send("leader", "COMPARE paired std new") == "OK 0 tasters=20,20 threshold=9,9"
     expect send("leader", "VERDICT paired std new") == """
@@ -536,15 +541,15 @@ test "a verdict sees six of twenty tasters change, which a comparison doesn't" {
 }
 
 test "the tasters who changed are dealt first, even if they're the 1st and 13th by name" {
-  with_server(() => {
-    run_session("grouped", "100=std,200=new", 20, [
-      (100, 1, 15, plain),
-      (100, 16, 20, bitter),
-      (200, 1, 5, bitter),
-      (200, 6, 12, plain),
-      (200, 13, 13, bitter),
-      (200, 14, 15, plain),
-      (200, 16, 20, bitter),
+  with_session("grouped", "100=std,200=new", numbered(1, 20), () => {
+    taste_and_close("grouped", [
+      Row { code: "100", tasters: numbered(1, 15), presses: plain },
+      Row { code: "100", tasters: numbered(16, 20), presses: bitter },
+      Row { code: "200", tasters: numbered(1, 5), presses: bitter },
+      Row { code: "200", tasters: numbered(6, 12), presses: plain },
+      Row { code: "200", tasters: ["t13"], presses: bitter },
+      Row { code: "200", tasters: numbered(14, 15), presses: plain },
+      Row { code: "200", tasters: numbered(16, 20), presses: bitter },
     ])
     expect send("leader", "VERDICT grouped std new") == """
       OK 3
@@ -558,16 +563,18 @@ test "the tasters who changed are dealt first, even if they're the 1st and 13th 
 test "a third of 96 tasters changing is different, whether their names are together or apart" {
   set_time_limit(120s)
   step = each(3, 1)
-  with_server(() => {
-    var rows: List<(Int, Int, Int, Str)> = [(100, 1, 96, "PRESS 0 sweet")]
-    for seat in 0..96 {
-      has_changed = seat % step == 0 and seat / step < 32
-      rows.push(
-        (200, seat + 1, seat + 1, if has_changed { "PRESS 0 bitter" } else { "PRESS 0 sweet" })
-      )
-    }
-
-    run_session("thirds", "100=std,200=new", 96, rows)
+  tasters = numbered(1, 96)
+  changed = List.filled_by(32, i => tasters[i * step])
+  with_session("thirds", "100=std,200=new", tasters, () => {
+    taste_and_close("thirds", [
+      Row { code: "100", tasters, presses: hold("sweet") },
+      Row { code: "200", tasters: changed, presses: hold("bitter") },
+      Row {
+        code: "200",
+        tasters: tasters.filter(each => not changed.has(each)),
+        presses: hold("sweet"),
+      },
+    ])
     expect send("leader", "VERDICT thirds std new") == """
       OK 3
       new different tasters=96 threshold=32 p=0.0005
@@ -578,17 +585,17 @@ test "a third of 96 tasters changing is different, whether their names are toget
 }
 
 test "a taster is dealt by the average of their pairs' differences, and not by the total" {
-  with_server(() => {
+  with_session("dealt", "100=std,101=std,200=new,201=new", numbered(1, 13), () => {
     later = "PRESS 0 crunchy\nPRESS 7000 bitter"
-    run_session("dealt", "100=std,101=std,200=new,201=new", 13, [
-      (100, 1, 11, plain),
-      (100, 12, 13, bitter),
-      (101, 2, 2, plain),
-      (200, 1, 1, bitter),
-      (200, 2, 2, later),
-      (200, 3, 11, bitter),
-      (200, 12, 13, plain),
-      (201, 2, 2, later),
+    taste_and_close("dealt", [
+      Row { code: "100", tasters: numbered(1, 11), presses: plain },
+      Row { code: "100", tasters: numbered(12, 13), presses: bitter },
+      Row { code: "101", tasters: ["t02"], presses: plain },
+      Row { code: "200", tasters: ["t01"], presses: bitter },
+      Row { code: "200", tasters: ["t02"], presses: later },
+      Row { code: "200", tasters: numbered(3, 11), presses: bitter },
+      Row { code: "200", tasters: numbered(12, 13), presses: plain },
+      Row { code: "201", tasters: ["t02"], presses: later },
     ])
     expect send("leader", "VERDICT dealt std new") == """
       OK 3
@@ -599,18 +606,20 @@ test "a taster is dealt by the average of their pairs' differences, and not by t
   })
 }
 
-fn run_many() {
-  run_session("many", "100=std,200=new,300=twin,400=late,500=none", 7, [
-    (100, 1, 7, plain),
-    (200, 1, 7, bitter),
-    (300, 1, 7, plain),
-    (400, 1, 6, bitter),
-  ])
+fn with_many(scenario: fn()) {
+  with_session("many", "100=std,200=new,300=twin,400=late,500=none", numbered(1, 7), () => {
+    taste_and_close("many", [
+      Row { code: "100", tasters: numbered(1, 7), presses: plain },
+      Row { code: "200", tasters: numbered(1, 7), presses: bitter },
+      Row { code: "300", tasters: numbered(1, 7), presses: plain },
+      Row { code: "400", tasters: numbered(1, 6), presses: bitter },
+    ])
+    scenario()
+  })
 }
 
 test "each recipe gets a verdict in the order named, which allows for how many there are" {
-  with_server(() => {
-    run_many()
+  with_many(() => {
     expect send("leader", "VERDICT many std twin,new,late") == """
       OK 5
       twin unclear tasters=7 threshold=5 p=1.0000
@@ -625,11 +634,11 @@ test "each recipe gets a verdict in the order named, which allows for how many t
 }
 
 test "a verdict splits a taster's vote among repeats, and leaves out one who missed the control" {
-  with_server(() => {
-    run_session("repeats", "100=std,200=new,201=new", 9, [
-      (100, 1, 8, plain),
-      (200, 1, 9, bitter),
-      (201, 1, 4, plain),
+  with_session("repeats", "100=std,200=new,201=new", numbered(1, 9), () => {
+    taste_and_close("repeats", [
+      Row { code: "100", tasters: numbered(1, 8), presses: plain },
+      Row { code: "200", tasters: numbered(1, 9), presses: bitter },
+      Row { code: "201", tasters: numbered(1, 4), presses: plain },
     ])
     expect send("leader", "VERDICT repeats std new") == """
       OK 3
@@ -641,11 +650,11 @@ test "a verdict splits a taster's vote among repeats, and leaves out one who mis
 }
 
 test "a swap leaves an unpaired tasting with its recipe, whichever is the control" {
-  with_server(() => {
-    run_session("twothirds", "100=std,101=std,200=new", 6, [
-      (100, 1, 6, plain),
-      (101, 1, 6, bitter),
-      (200, 1, 6, bitter),
+  with_session("twothirds", "100=std,101=std,200=new", numbered(1, 6), () => {
+    taste_and_close("twothirds", [
+      Row { code: "100", tasters: numbered(1, 6), presses: plain },
+      Row { code: "101", tasters: numbered(1, 6), presses: bitter },
+      Row { code: "200", tasters: numbered(1, 6), presses: bitter },
     ])
     rest = "unclear tasters=6 threshold=4 p=0.3594"
     expect send("leader", "VERDICT twothirds std new") == "OK 1\nnew {rest}"
@@ -654,11 +663,11 @@ test "a swap leaves an unpaired tasting with its recipe, whichever is the contro
 }
 
 test "the saved tastings are paired in the order that RECIPES lists their codes" {
-  with_server(() => {
-    run_session("order", "900=std,1000=std,0100=std,200=new", 6, [
-      (900, 1, 6, plain),
-      (1000, 1, 6, bitter),
-      (200, 1, 6, bitter),
+  with_session("order", "900=std,1000=std,0100=std,200=new", numbered(1, 6), () => {
+    taste_and_close("order", [
+      Row { code: "900", tasters: numbered(1, 6), presses: plain },
+      Row { code: "1000", tasters: numbered(1, 6), presses: bitter },
+      Row { code: "200", tasters: numbered(1, 6), presses: bitter },
     ])
     expect send("leader", "VERDICT order std new")
       == "OK 1\nnew unclear tasters=6 threshold=4 p=1.0000"
@@ -667,30 +676,30 @@ test "the saved tastings are paired in the order that RECIPES lists their codes"
 
 test "unequal repeats can show a difference with five tasters, but not with four" {
   stretches = "50 100 crunchy std lead=100.0\n50 100 bitter new lead=100.0"
-  (session, tasters, reply) = each(
+  (session, count, reply) = each(
     ("five", 5, "OK 3\nnew different tasters=5 threshold=4 p=0.0313\n{stretches}"),
     ("four", 4, "OK 1\nnew too_few tasters=4 threshold=4 p=0.0625"),
   )
-  with_server(() => {
-    run_session(session, "100=std,101=std,200=new", tasters, [
-      (100, 1, tasters, plain),
-      (101, 1, tasters, plain),
-      (200, 1, tasters, bitter),
+  with_session(session, "100=std,101=std,200=new", numbered(1, count), () => {
+    taste_and_close(session, [
+      Row { code: "100", tasters: numbered(1, count), presses: plain },
+      Row { code: "101", tasters: numbered(1, count), presses: plain },
+      Row { code: "200", tasters: numbered(1, count), presses: bitter },
     ])
     expect send("leader", "VERDICT {session} std new") == reply
   })
 }
 
 test "a verdict isn't swayed by a short stretch that luck could give" {
-  with_server(() => {
+  with_session("luck", "100=std,200=new", numbered(1, 12), () => {
     sweet = "PRESS 0 sweet\nPRESS 5000 salty"
     crunchy = "PRESS 0 crunchy\nPRESS 5000 salty"
-    run_session("luck", "100=std,200=new", 12, [
-      (100, 1, 6, sweet),
-      (100, 7, 12, crunchy),
-      (200, 1, 6, "{crunchy}\nPRESS 9800 bitter"),
-      (200, 7, 7, "{sweet}\nPRESS 9800 bitter"),
-      (200, 8, 12, sweet),
+    taste_and_close("luck", [
+      Row { code: "100", tasters: numbered(1, 6), presses: sweet },
+      Row { code: "100", tasters: numbered(7, 12), presses: crunchy },
+      Row { code: "200", tasters: numbered(1, 6), presses: "{crunchy}\nPRESS 9800 bitter" },
+      Row { code: "200", tasters: ["t07"], presses: "{sweet}\nPRESS 9800 bitter" },
+      Row { code: "200", tasters: numbered(8, 12), presses: sweet },
     ])
     expect send("leader", "COMPARE luck std new")
       == "OK 2 tasters=12,12 threshold=7,7\n98 100 bitter new\n98 100 salty std"
@@ -700,9 +709,8 @@ test "a verdict isn't swayed by a short stretch that luck could give" {
 }
 
 test "a verdict has a comparison's refusals first, then too many recipes, and then duplicates" {
-  with_server(() => {
-    run_many()
-    expect send("leader", "OPEN live crunchy,sweet,bitter,salty 100=std,200=new") == "OK"
+  with_many(() => {
+    expect send("leader", "OPEN live {buttons} 100=std,200=new") == "OK"
     ten = List.filled(10, "new").join(",")
     for (request, reason) in [
       ("many std", "bad_argument"),
@@ -728,37 +736,19 @@ test "a verdict has a comparison's refusals first, then too many recipes, and th
 
 // ## Timings
 
-// Each row has a taster, a code, and the times of the one press and of the stop.
-fn chew(session: Str, rows: [(Int, Int, Int, Int)]) {
-  for (number, code, pressed, stopped) in rows {
-    serving = "{session} {taster_name(number)} {code}"
-    replies = send("booth", "START {serving}\nPRESS {pressed} crunchy\nSTOP {stopped}")
-    expect replies.ends_with("OK")
-  }
-}
-
-fn close_and_time(session: Str, recipe: Str) -> Text {
-  expect send("leader", "CLOSE {session}") == "OK"
-  send("leader", "TIMING {session} {recipe}")
-}
-
-fn run_toffee() {
-  open_session("toffee", "100=soft,200=hard,300=spare", 7)
-  for number in 1..=6 {
-    for (code, lines) in [
-      (100, "PRESS 500 crunchy\nPRESS 5500 sweet\nSTOP 10500"),
-      (200, "PRESS 4000 crunchy\nPRESS 19000 sweet\nSTOP 34000"),
-    ] {
-      expect send("booth", "START toffee {taster_name(number)} {code}\n{lines}").ends_with("OK")
-    }
-  }
-
-  expect send("leader", "CLOSE toffee") == "OK"
+fn with_toffee(scenario: fn()) {
+  with_session("toffee", "100=soft,200=hard,300=spare", numbered(1, 7), () => {
+    tasters = numbered(1, 6)
+    taste_and_close("toffee", [
+      Row { code: "100", tasters, presses: "PRESS 500 crunchy\nPRESS 5500 sweet", stop: 10_500 },
+      Row { code: "200", tasters, presses: "PRESS 4000 crunchy\nPRESS 19000 sweet", stop: 34_000 },
+    ])
+    scenario()
+  })
 }
 
 test "a timing tells a soft toffee from a hard one, which a verdict can't, and after a restart" {
-  with_server(() => {
-    run_toffee()
+  with_toffee(() => {
     expect send("leader", "VERDICT toffee soft hard")
       == "OK 1\nhard unclear tasters=6 threshold=4 p=1.0000"
     soft = """
@@ -786,13 +776,17 @@ test "a timing gives the average and the extremes, and a later start only length
     (0, "wait average=1.67 shortest=0.00 longest=4.00"),
     (1_000, "wait average=2.67 shortest=1.00 longest=5.00"),
   )
-  with_server(() => {
-    open_session("spread", "100=std", 3)
-    for seat, (pressed, stopped) in [(0, 8_000), (1_000, 21_000), (4_000, 13_000)] {
-      chew("spread", [(seat + 1, 100, pressed + delay, stopped + delay)])
+  with_session("spread", "100=std", numbered(1, 3), () => {
+    for (taster, pressed, stop) in [
+      ("t01", 0, 8_000),
+      ("t02", 1_000, 21_000),
+      ("t03", 4_000, 13_000),
+    ] {
+      expect taste("spread", taster, "100", "PRESS {pressed + delay} crunchy", stop + delay) == "OK"
     }
 
-    expect close_and_time("spread", "std") == """
+    expect send("leader", "CLOSE spread") == "OK"
+    expect send("leader", "TIMING spread std") == """
       OK 2 tasters=3 tastings=3
       {wait_line}
       mouthful average=12.33 shortest=8.00 longest=20.00
@@ -801,14 +795,13 @@ test "a timing gives the average and the extremes, and a later start only length
 }
 
 test "the extremes show when a percent of the average mouthful isn't the time of a press" {
-  with_server(() => {
-    open_session("uneven", "100=std", 12)
-    for number in 1..=12 {
-      lines = "PRESS 0 crunchy\nPRESS 8000 bitter\nSTOP {if number <= 6 { 10_000 } else { 30_000 }}"
-      expect send("booth", "START uneven {taster_name(number)} 100\n{lines}").ends_with("OK")
-    }
-
-    expect close_and_time("uneven", "std")
+  with_session("uneven", "100=std", numbered(1, 12), () => {
+    presses = "PRESS 0 crunchy\nPRESS 8000 bitter"
+    taste_and_close("uneven", [
+      Row { code: "100", tasters: numbered(1, 6), presses, stop: 10_000 },
+      Row { code: "100", tasters: numbered(7, 12), presses, stop: 30_000 },
+    ])
+    expect send("leader", "TIMING uneven std")
       .ends_with("mouthful average=20.00 shortest=10.00 longest=30.00")
     expect send("leader", "SEQUENCE uneven std")
       == "OK 2 tasters=12 threshold=7\n0 27 crunchy\n80 100 bitter"
@@ -816,11 +809,14 @@ test "the extremes show when a percent of the average mouthful isn't the time of
 }
 
 test "a timing covers all of a recipe's codes" {
-  with_server(() => {
-    open_session("twice", "100=std,101=std", 2)
-    chew("twice", [(1, 100, 1_000, 11_000), (1, 101, 2_000, 14_000)])
-    chew("twice", [(2, 100, 500, 20_500), (2, 101, 1_500, 19_500)])
-    expect close_and_time("twice", "std") == """
+  with_session("twice", "100=std,101=std", numbered(1, 2), () => {
+    taste_and_close("twice", [
+      Row { code: "100", tasters: ["t01"], presses: "PRESS 1000 crunchy", stop: 11_000 },
+      Row { code: "101", tasters: ["t01"], presses: "PRESS 2000 crunchy", stop: 14_000 },
+      Row { code: "100", tasters: ["t02"], presses: "PRESS 500 crunchy", stop: 20_500 },
+      Row { code: "101", tasters: ["t02"], presses: "PRESS 1500 crunchy", stop: 19_500 },
+    ])
+    expect send("leader", "TIMING twice std") == """
       OK 2 tasters=2 tastings=4
       wait average=1.25 shortest=0.50 longest=2.00
       mouthful average=15.00 shortest=10.00 longest=20.00
@@ -829,10 +825,13 @@ test "a timing covers all of a recipe's codes" {
 }
 
 test "a keen taster can't pull a timing's averages their way by tasting again" {
-  with_server(() => {
-    open_session("keen", "100=std,101=std", 2)
-    chew("keen", [(1, 100, 1_000, 11_000), (1, 101, 1_000, 11_000), (2, 101, 4_000, 44_000)])
-    expect close_and_time("keen", "std") == """
+  with_session("keen", "100=std,101=std", numbered(1, 2), () => {
+    taste_and_close("keen", [
+      Row { code: "100", tasters: ["t01"], presses: "PRESS 1000 crunchy", stop: 11_000 },
+      Row { code: "101", tasters: ["t01"], presses: "PRESS 1000 crunchy", stop: 11_000 },
+      Row { code: "101", tasters: ["t02"], presses: "PRESS 4000 crunchy", stop: 44_000 },
+    ])
+    expect send("leader", "TIMING keen std") == """
       OK 2 tasters=2 tastings=3
       wait average=2.50 shortest=1.00 longest=4.00
       mouthful average=25.00 shortest=10.00 longest=40.00
@@ -841,10 +840,12 @@ test "a keen taster can't pull a timing's averages their way by tasting again" {
 }
 
 test "a timing is rounded only to print, from a millisecond up to an hour" {
-  with_server(() => {
-    open_session("edges", "100=std", 2)
-    chew("edges", [(1, 100, 1_004, 1_005), (2, 100, 1_005, 3_600_000)])
-    expect close_and_time("edges", "std") == """
+  with_session("edges", "100=std", numbered(1, 2), () => {
+    taste_and_close("edges", [
+      Row { code: "100", tasters: ["t01"], presses: "PRESS 1004 crunchy", stop: 1_005 },
+      Row { code: "100", tasters: ["t02"], presses: "PRESS 1005 crunchy", stop: 3_600_000 },
+    ])
+    expect send("leader", "TIMING edges std") == """
       OK 2 tasters=2 tastings=2
       wait average=1.00 shortest=1.00 longest=1.01
       mouthful average=1799.50 shortest=0.00 longest=3599.00
@@ -853,13 +854,13 @@ test "a timing is rounded only to print, from a millisecond up to an hour" {
 }
 
 test "a timing leaves out a tasting that was discarded or never stopped" {
-  with_server(() => {
-    open_session("redone", "100=std", 2)
-    chew("redone", [(1, 100, 9_000, 600_000)])
+  with_session("redone", "100=std", numbered(1, 2), () => {
+    expect taste("redone", "t01", "100", "PRESS 9000 crunchy", stop: 600_000) == "OK"
     expect send("leader", "DISCARD redone t01 100") == "OK"
-    chew("redone", [(1, 100, 700, 15_700)])
+    expect taste("redone", "t01", "100", "PRESS 700 crunchy", stop: 15_700) == "OK"
     expect send("booth", "START redone t02 100\nPRESS 100 crunchy").ends_with("OK")
-    expect close_and_time("redone", "std") == """
+    expect send("leader", "CLOSE redone") == "OK"
+    expect send("leader", "TIMING redone std") == """
       OK 2 tasters=1 tastings=1
       wait average=0.70 shortest=0.70 longest=0.70
       mouthful average=15.00 shortest=15.00 longest=15.00
@@ -868,9 +869,8 @@ test "a timing leaves out a tasting that was discarded or never stopped" {
 }
 
 test "a timing has a sequence's refusals, in the same order" {
-  with_server(() => {
-    run_toffee()
-    expect send("leader", "OPEN live crunchy,sweet,bitter,salty 100=std,200=new") == "OK"
+  with_toffee(() => {
+    expect send("leader", "OPEN live {buttons} 100=std,200=new") == "OK"
     for (request, reason) in [
       ("toffee nope", "no_such_recipe"),
       ("nope soft", "no_such_session"),
