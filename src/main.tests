@@ -124,6 +124,14 @@ test "a booth can't use the leader's commands" {
   })
 }
 
+test "a sign-in can have 512 bytes, and the server hangs up on a wrong one of any length" {
+  (size, reason) = each((512, "denied"), (513, "line_too_long"))
+  with_server(() => {
+    reply = write_bytes("stranger", "{"LOGIN leader ".pad_end(size, 'x')}\n", 1s)
+    expect reply.bytes() == "ERR {reason}\n" and reply.is_closed()
+  })
+}
+
 test "the server won't start if a booth's token is also a leader's" {
   with_server(() => {
     send_sigterm()
@@ -171,6 +179,21 @@ test "a session's recipes are hidden until it closes, even from the leader" {
     expect send("leader", "RECIPES gum") == "ERR session_open"
     expect send("leader", "SESSIONS") == "OK 2\ncrisps closed\ngum open"
     expect send("leader", open_crisps) == "ERR session_exists"
+  })
+}
+
+test "a request with several faults is refused for its form, its role, its lists, and then its name" {
+  with_session("halves", "100=std,200=new", numbered(1, 16), () => {
+    for (connection, request, reason) in [
+      ("leader", "OPEN halves sweet 100=std,100=new", "too_few"),
+      ("leader", "OPEN halves sweet,salty 100=std,100=new", "duplicate"),
+      ("leader", "OPEN halves sweet,salty 100=std", "session_exists"),
+      ("leader", "PRESS soon sweet", "bad_argument"),
+      ("booth", "CLOSE Gum", "bad_argument"),
+      ("booth", "CLOSE gum", "denied"),
+    ] {
+      expect send(connection, request) == "ERR {reason}"
+    }
   })
 }
 
@@ -313,6 +336,16 @@ test "the leader sees who has tasted which codes, in this session alone" {
   })
 }
 
+test "tasters and codes are listed in their order as text" {
+  with_crisps(() => {
+    expect send("leader", "OPEN sorted sweet,salty 900=std,1000=std,0100=new") == "OK"
+    expect send("leader", "ENROLL sorted b,a_,a1,a-,a") == "OK"
+    for code in ["900", "1000", "0100"] { expect taste("sorted", "a", code, hold("sweet")) == "OK" }
+    expect send("leader", "PROGRESS sorted") == "OK 5\na 0100 1000 900\na-\na1\na_\nb"
+    expect send("leader", "CLOSE sorted\nRECIPES sorted") == "OK\nOK 3\n0100 new\n1000 std\n900 std"
+  })
+}
+
 test "a spoiled tasting can be discarded and done again, until the session closes" {
   with_crisps(() => {
     expect send("leader", "DISCARD crisps ann 417") == "ERR no_such_tasting"
@@ -371,6 +404,11 @@ fn in_quarters(held: [Str; 4]) -> Text {
   List.filled_by(4, i => "PRESS {i * usual_stop / 4} {held[i]}").join("\n")
 }
 
+// The reply to SHARES, if they're the same at every moment.
+fn steady_shares(counts: Str, shares: Str) -> Text {
+  "OK 100 {counts}\n{List.filled_by(100, moment => "{moment} {shares}").join("\n")}"
+}
+
 test "the leader reads a recipe's sequence and shares, which a restart doesn't change" {
   with_crisps(() => {
     for seat, taster in panel {
@@ -395,6 +433,36 @@ test "the leader reads a recipe's sequence and shares, which a restart doesn't c
     start([])
     sign_in_leader("after")
     expect send("after", "SEQUENCE crisps classic") == sequence
+  })
+}
+
+test "a share or a lead that ends in exactly a half rounds up" {
+  with_session("halves", "100=std,200=new", numbered(1, 16), () => {
+    taste_and_close("halves", [
+      Row { code: "100", tasters: numbered(1, 16), presses: hold("sweet") },
+      Row { code: "200", tasters: numbered(1, 13), presses: hold("salty") },
+      Row { code: "200", tasters: numbered(14, 16), presses: hold("sweet") },
+    ])
+    expect send("leader", "SHARES halves new")
+      == steady_shares("tasters=16 threshold=8", "salty=81.3")
+    expect send("leader", "VERDICT halves std new") == """
+      OK 3
+      new different tasters=16 threshold=8 p=0.0005
+      0 100 sweet std lead=81.3
+      0 100 salty new lead=81.3
+      """
+  })
+}
+
+test "sensations with equal shares come in the order that the session gave them" {
+  with_session("tied", "100=std", numbered(1, 20), () => {
+    taste_and_close("tied", [
+      Row { code: "100", tasters: numbered(1, 10), presses: hold("bitter") },
+      Row { code: "100", tasters: numbered(11, 20), presses: hold("sweet") },
+    ])
+    counts = "tasters=20 threshold=9"
+    expect send("leader", "SHARES tied std") == steady_shares(counts, "sweet=50.0 bitter=50.0")
+    expect send("leader", "SEQUENCE tied std") == "OK 2 {counts}\n0 100 sweet\n0 100 bitter"
   })
 }
 
@@ -649,6 +717,19 @@ test "a verdict splits a taster's vote among repeats, and leaves out one who mis
   })
 }
 
+test "recipes that different people tasted can be compared, but have too few for a verdict" {
+  with_session("apart", "100=std,200=new", numbered(1, 12), () => {
+    taste_and_close("apart", [
+      Row { code: "100", tasters: numbered(1, 6), presses: hold("sweet") },
+      Row { code: "200", tasters: numbered(7, 12), presses: hold("salty") },
+    ])
+    expect send("leader", "VERDICT apart std new")
+      == "OK 1\nnew too_few tasters=0 threshold=1 p=1.0000"
+    expect send("leader", "COMPARE apart std new")
+      == "OK 2 tasters=6,6 threshold=4,4\n0 100 sweet std\n0 100 salty new"
+  })
+}
+
 test "a swap leaves an unpaired tasting with its recipe, whichever is the control" {
   with_session("twothirds", "100=std,101=std,200=new", numbered(1, 6), () => {
     taste_and_close("twothirds", [
@@ -671,6 +752,24 @@ test "the saved tastings are paired in the order that RECIPES lists their codes"
     ])
     expect send("leader", "VERDICT order std new")
       == "OK 1\nnew unclear tasters=6 threshold=4 p=1.0000"
+  })
+}
+
+test "when a tasting is discarded, the recipe's next one takes its place in the pair" {
+  tasters = numbered(1, 6)
+  with_session("shifted", "100=std,101=std,102=std,200=new", tasters, () => {
+    for taster in tasters {
+      expect taste("shifted", taster, "100", bitter) == "OK"
+      expect send("leader", "DISCARD shifted {taster} 100") == "OK"
+    }
+
+    taste_and_close("shifted", [
+      Row { code: "101", tasters, presses: plain },
+      Row { code: "102", tasters, presses: bitter },
+      Row { code: "200", tasters, presses: bitter },
+    ])
+    expect send("leader", "VERDICT shifted std new")
+      == "OK 1\nnew unclear tasters=6 threshold=4 p=0.3594"
   })
 }
 
@@ -868,6 +967,21 @@ test "a timing leaves out a tasting that was discarded or never stopped" {
   })
 }
 
+test "a tasting that's sent again after its discard is restored, and keeps a fresh one out" {
+  with_session("resent", "100=std", ["t01"], () => {
+    expect taste("resent", "t01", "100", hold("sweet"), stop: 600_000) == "OK"
+    expect send("leader", "DISCARD resent t01 100") == "OK"
+    expect taste("resent", "t01", "100", hold("sweet"), stop: 600_000) == "OK"
+    expect send("booth", "START resent t01 100") == "ERR already_tasted"
+    expect send("leader", "CLOSE resent") == "OK"
+    expect send("leader", "TIMING resent std") == """
+      OK 2 tasters=1 tastings=1
+      wait average=0.00 shortest=0.00 longest=0.00
+      mouthful average=600.00 shortest=600.00 longest=600.00
+      """
+  })
+}
+
 test "a timing has a sequence's refusals, in the same order" {
   with_toffee(() => {
     expect send("leader", "OPEN live {buttons} 100=std,200=new") == "OK"
@@ -1014,6 +1128,13 @@ test "a line that isn't a command closes the connection, and the lines after it 
     reply = write_bytes("confused", "HELLO\n{open_crisps}\n", 1s)
     expect reply.bytes() == "ERR unknown_command\n" and reply.is_closed()
     expect send("leader", open_crisps) == "OK"
+  })
+}
+
+test "spaces around a request, and a carriage return after it, are ignored" {
+  with_server(() => {
+    sign_in_leader("leader")
+    expect send("leader", "  SESSIONS  \r") == "OK 0"
   })
 }
 
