@@ -1,8 +1,10 @@
 // Builds values for the other tests.
 import ./contests { Contest, Group }
+import ./sessions { Sample, Session }
+import ./state { Serving, State }
 import ./tallies { Tally }
 import ./tastings { Press, Recording, Tasting }
-import ./terms { Elapsed, SensationCount, SensationIndex }
+import ./terms { Code, Elapsed, Name, SensationCount, SensationIndex }
 
 // Each press is a time and a sensation.
 pub fn tasting(presses: [(Elapsed, SensationIndex)], stopped_at: Elapsed) -> Tasting {
@@ -11,11 +13,42 @@ pub fn tasting(presses: [(Elapsed, SensationIndex)], stopped_at: Elapsed) -> Tas
   recording.stop(stopped_at)
 }
 
+// Holds one sensation for the whole mouthful.
+pub fn holding(sensation: SensationIndex) -> Tasting { tasting([(0, sensation)], 100) }
+
+// Crunchy, and then bitter from this moment on. At 100 it never comes.
+pub fn bitter_from(moment: Elapsed) -> Tasting { tasting([(0, 0), (moment, 2)], 100) }
+
+pub data Tasted { taster: Name, code: Code, tasting: Tasting }
+
+// Saves an open session, whose sensations are crunchy, sweet, bitter and salty. Each sample is a
+// code and its recipe.
+pub fn save_session(
+  edit state: State,
+  session: Name,
+  samples: [(Code, Name)],
+  tasters: [Name],
+  tastings: [Tasted],
+) {
+  plan = Session(["crunchy", "sweet", "bitter", "salty"], samples.map(((code, recipe)) => Sample {
+    code,
+    recipe,
+  }))
+
+  state.apply(:open(session, plan))
+  state.apply(:enroll(session, copy tasters))
+  for each in tastings {
+    state.apply(
+      :add_tasting(Serving { session, taster: each.taster, code: each.code }, each.tasting)
+    )
+  }
+}
+
 // Each group is a number of tasters, and the sensation that they all hold for the whole mouthful.
 pub fn steady_tally(groups: [(Int, SensationIndex)]) -> Tally {
   var tally = Tally()
   for (tasters, sensation) in groups {
-    for _ in 0..tasters { tally.add_taster([tasting([(0, sensation)], 1)]) }
+    for _ in 0..tasters { tally.add_taster([holding(sensation)]) }
   }
 
   tally

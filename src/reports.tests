@@ -1,8 +1,6 @@
 // Rules that hold for any panel's verdict. They only look at saved tastings and at replies.
 import random
-import ./fixtures { tasting }
-import ./sessions { Sample }
-import ./state { Serving }
+import ./fixtures { bitter_from, save_session, Tasted, tasting }
 import ./tastings { Tasting }
 import ./terms { Code, Elapsed }
 
@@ -11,21 +9,24 @@ data Taster { name: Name, std: List<Tasting>, new: List<Tasting> }
 
 type Repeats = Int where 1 <= it <= 4
 
+const samples: List<(Code, Name)> = List.filled_by(4, i => (Code("10{i}"), Name("std")))
+  + List.filled_by(4, i => (Code("20{i}"), Name("new")))
+
 fn closed_session(tasters: [Taster]) -> State {
-  samples = List.filled_by(4, i => Sample { code: Code("10{i}"), recipe: "std" })
-    + List.filled_by(4, i => Sample { code: Code("20{i}"), recipe: "new" })
-  var state = State()
-  state.apply(:open("gum", Session(["crunchy", "sweet", "bitter", "salty"], samples)))
-  state.apply(:enroll("gum", tasters.map(taster => taster.name)))
+  var state = State(), tastings = List<Tasted>()
   for taster in tasters {
     for (first_code, repeats) in [(100, taster.std), (200, taster.new)] {
       for i, chewed in repeats {
-        serving = Serving { session: "gum", taster: taster.name, code: Code("{first_code + i}") }
-        state.apply(:add_tasting(serving, chewed))
+        tastings.push(Tasted {
+          taster: taster.name,
+          code: Code("{first_code + i}"),
+          tasting: chewed,
+        })
       }
     }
   }
 
+  save_session(edit state, "gum", samples, tasters.map(taster => taster.name), tastings)
   state.apply(:close("gum"))
   state
 }
@@ -99,8 +100,6 @@ table Kind | in_std: Elapsed | in_new: Elapsed {
   hastened | 60              | 10
   contrary | 40              | 100
 }
-
-fn bitter_from(at: Elapsed) -> Tasting { tasting([(0, 0), (at, 2)], 100) }
 
 fn named_in_order(kinds: [Kind]) -> List<Taster> {
   List.filled_by(kinds.size, seat => Taster {
