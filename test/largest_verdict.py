@@ -6,23 +6,14 @@ import sys
 import time
 from concurrent.futures import ThreadPoolExecutor
 
-from panel import BOOTHS, Client, start_server
+from support.client import Client, Server, Tasting, taste_in_booths
+from support.loads import flitting_servings
 
 REPEATS, PRESSES = map(int, sys.argv[1:] or [1, 100])
 RECIPES = [f"r{i}" for i in range(10)]
 SENSATIONS = [f"s{i}" for i in range(20)]
 TASTERS = [f"t{i:03}" for i in range(500)]
-SAMPLES = list(enumerate((["control"] + RECIPES) * REPEATS, start=100))
-
-
-def stream(seats):
-    """Each 50 tasters flit between two sensations, and do the opposite for the control."""
-    booth = Client("booth")
-    for seat in seats:
-        presses = [[f"PRESS {i} s{seat // 50 * 2 + (i * 100 // PRESSES + flip) % 2}" for i in range(PRESSES)]
-                   for flip in (0, 1)]
-        for code, recipe in SAMPLES:
-            booth.do(f"START largest {TASTERS[seat]} {code}", *presses[recipe == "control"], f"STOP {PRESSES}")
+SAMPLES = dict(enumerate((["control"] + RECIPES) * REPEATS, start=100))
 
 
 def expected_lines(recipe):
@@ -38,20 +29,18 @@ def timed(action, *arguments):
 
 
 def main():
-    server = start_server()
-    try:
+    with Server():
         leader, booth = Client("leader"), Client("booth")
-        plan = ",".join(f"{code}={recipe}" for code, recipe in SAMPLES)
         for session in ["largest", "live"]:
-            leader.do(f"OPEN {session} {','.join(SENSATIONS)} {plan}", f"ENROLL {session} {','.join(TASTERS)}")
+            leader.open_session(session, SENSATIONS, SAMPLES, TASTERS)
+        taste_in_booths("largest", flitting_servings(SENSATIONS, SAMPLES, TASTERS, "control", PRESSES))
+        leader.do("CLOSE largest")
 
-        with ThreadPoolExecutor(BOOTHS) as pool:
-            list(pool.map(stream, [range(first, 500, BOOTHS) for first in range(BOOTHS)]))
-            leader.do("CLOSE largest")
+        with ThreadPoolExecutor(1) as pool:
             verdict = pool.submit(timed, leader.read_listing, f"VERDICT largest control {','.join(RECIPES)}")
             waits = []
             while not verdict.done():
-                _, wait = timed(booth.do, f"START live {TASTERS[len(waits)]} 100", "PRESS 0 s0", "STOP 9")
+                _, wait = timed(booth.taste, "live", TASTERS[len(waits)], 100, Tasting([(0, "s0")], stop=9))
                 waits.append(wait)
                 time.sleep(0.05)
 
@@ -66,8 +55,6 @@ def main():
         assert lines == [f"OK 2 tasters=500 tastings={500 * REPEATS}",
                          "wait average=0.00 shortest=0.00 longest=0.00",
                          f"mouthful average={mouthful} shortest={mouthful} longest={mouthful}"]
-    finally:
-        server.kill()
 
 
 main()

@@ -4,7 +4,8 @@ recipe has one. It should be under 5% of sessions, and the bound of 7% leaves ro
 import random
 from concurrent.futures import ThreadPoolExecutor
 
-from panel import BOOTHS, Client, start_server
+from support.client import BOOTHS, Client, Server
+from support.loads import random_tasting
 
 SESSIONS = 1000
 SENSATIONS = ["crunchy", "sweet", "bitter", "salty"]
@@ -15,25 +16,20 @@ SAMPLES = {100: "std", 101: "std", 102: "std", 103: "std", 200: "new"}
 def random_verdict(seed):
     rng, session = random.Random(seed), f"s{seed}"
     leader, booth = Client("leader"), Client("booth")
-    plan = ",".join(f"{code}={recipe}" for code, recipe in SAMPLES.items())
-    leader.do(f"OPEN {session} {','.join(SENSATIONS)} {plan}", f"ENROLL {session} {','.join(TASTERS)}")
+    leader.open_session(session, SENSATIONS, SAMPLES, TASTERS)
     for taster in TASTERS:
         for code in SAMPLES:
-            presses = [f"PRESS {at} {rng.choice(SENSATIONS)}" for at in sorted(rng.choices(range(20_000), k=6))]
-            booth.do(f"START {session} {taster} {code}", *presses, "STOP 20000")
+            booth.taste(session, taster, code, random_tasting(rng, SENSATIONS, 6, stop=20_000))
     leader.do(f"CLOSE {session}")
     return leader.read_listing(f"VERDICT {session} std new")[1].split()[1]
 
 
 def main():
-    server = start_server()
-    try:
+    with Server():
         with ThreadPoolExecutor(BOOTHS) as pool:
             different = list(pool.map(random_verdict, range(SESSIONS))).count("different")
         print(f"{different} of {SESSIONS} sessions got different")
         assert different <= 70
-    finally:
-        server.kill()
 
 
 main()

@@ -1,21 +1,14 @@
 #!/usr/bin/env python3
 """Streams random panels into the built server from many booths at once, kills and restarts it, and
-compares every report with a plain model in exact fractions. The runner sets PROGRAM and PORT."""
+compares every report with a plain model in exact fractions."""
 import math
-import os
 import random
-import secrets
-import socket
-import subprocess
-from concurrent.futures import ThreadPoolExecutor
 from fractions import Fraction
 from functools import cache
 from itertools import groupby
 from statistics import mean
 
-PORT = int(os.environ["PORT"])
-TOKENS = {"leader": secrets.token_hex(16), "booth": secrets.token_hex(16)}
-BOOTHS = 20
+from support.client import Client, Server, Tasting, taste_in_booths
 
 
 # The model
@@ -188,54 +181,6 @@ def expected_verdict(sensations, control, recipe, exchange=exchange_pairs):
         for start, position, end, name, weight in sorted(listed)]
 
 
-# The server
-
-def start_server(**settings):
-    settings |= {f"{role.upper()}_TOKENS": f"{role}:{token}" for role, token in TOKENS.items()}
-    command = [os.environ["PROGRAM"], "--listen", f"127.0.0.1:{PORT}"]
-    server = subprocess.Popen(command, env=os.environ | settings, stdout=subprocess.PIPE)
-    assert server.stdout.readline().startswith(b"listening")
-    return server
-
-
-def restart_server(server, **settings):
-    server.kill()
-    server.wait()
-    return start_server(**settings)
-
-
-class Client:
-    def __init__(self, role):
-        self.socket = socket.create_connection(("127.0.0.1", PORT), timeout=120)
-        self.replies = self.socket.makefile()
-        self.do(f"LOGIN {role} {TOKENS[role]}")
-
-    def do(self, *lines):
-        self.socket.sendall("".join(f"{line}\n" for line in lines).encode())
-        replies = [self.replies.readline().rstrip("\n") for _ in lines]
-        assert all(reply.startswith("OK") for reply in replies), (lines[0], replies)
-        return replies
-
-    def ask(self, request):
-        """Returns the lines of the reply, which may be a refusal."""
-        self.socket.sendall(f"{request}\n".encode())
-        first = self.replies.readline().rstrip("\n")
-        more = int(first.split()[1]) if first.startswith("OK ") else 0
-        return [first] + [self.replies.readline().rstrip("\n") for _ in range(more)]
-
-    def read_listing(self, request):
-        lines = self.ask(request)
-        assert lines[0].startswith("OK "), (request, lines)
-        return lines
-
-
-def stream(session, servings):
-    booth = Client("booth")
-    for taster, code, (presses, stop) in servings:
-        lines = [f"PRESS {at} {sensation}" for at, sensation in presses]
-        booth.do(f"START {session} {taster} {code}", *lines, f"STOP {stop}")
-
-
 # The panels
 
 def chew(rng, story, sensations, press_count):
@@ -243,7 +188,7 @@ def chew(rng, story, sensations, press_count):
     stop = rng.choice([2, 200, 20_000, 3_600_000])
     times = sorted(rng.randrange(stop) for _ in range(press_count))
     felt = lambda at: story[at * len(story) // stop] if rng.random() < 0.7 else rng.choice(sensations)
-    return [(at, felt(at)) for at in times], stop
+    return Tasting([(at, felt(at)) for at in times], stop)
 
 
 def run_session(rng, session, taster_count, sensation_count, repeats, attendance, spare_codes=0):
@@ -252,9 +197,8 @@ def run_session(rng, session, taster_count, sensation_count, repeats, attendance
     tasters = [f"taster-{i:025}" for i in range(taster_count)]
     samples = {100_000 + i: ["classic", "light"][i % 2] for i in range(2 * repeats)}
     spares = {200_000 + i: f"spare-{i:026}" for i in range(spare_codes)}
-    plan = ",".join(f"{code}={recipe}" for code, recipe in (samples | spares).items())
     leader = Client("leader")
-    leader.do(f"OPEN {session} {','.join(sensations)} {plan}", f"ENROLL {session} {','.join(tasters)}")
+    leader.open_session(session, sensations, samples | spares, tasters)
 
     stories = {recipe: rng.choices(sensations, k=3) for recipe in ["classic", "light"]}
     servings, tastings = [], {recipe: {} for recipe in stories}
@@ -264,11 +208,10 @@ def run_session(rng, session, taster_count, sensation_count, repeats, attendance
                 press_count = 1000 if rng.random() < 0.01 else rng.randint(1, 12)
                 tasting = chew(rng, stories[recipe], sensations, press_count)
                 servings.append((taster, code, tasting))
-                tastings[recipe].setdefault(taster, []).append(tasting)
+                tastings[recipe].setdefault(taster, []).append((tasting.presses, tasting.stop))
 
     rng.shuffle(servings)
-    with ThreadPoolExecutor(BOOTHS) as booths:
-        list(booths.map(lambda booth: stream(session, servings[booth::BOOTHS]), range(BOOTHS)))
+    taste_in_booths(session, servings)
     leader.do(f"CLOSE {session}")
     recipes = [Recipe(name, sensations, found) for name, found in tastings.items()]
     reports = expected_reports(session, sensations, *recipes)
@@ -280,8 +223,7 @@ def run_session(rng, session, taster_count, sensation_count, repeats, attendance
 
 def main():
     rng = random.Random(1)
-    server = start_server()
-    try:
+    with Server() as server:
         reports = run_session(rng, "largest", 500, 20, 16, attendance=1, spare_codes=168)
         for i in range(30):
             sizes = rng.randint(1, 30), rng.randint(2, 12), rng.randint(1, 7)
@@ -291,7 +233,7 @@ def main():
         for i in range(4):
             reports |= run_session(rng, f"equal{i}", 12 - 2 * i, 4, 1 + i, attendance=1)
 
-        server = restart_server(server)
+        server.kill_and_restart()
         leader = Client("leader")
         for request, expected in reports.items():
             found = leader.read_listing(request)
@@ -299,11 +241,7 @@ def main():
         assert sum(len(lines) > 1 for request, lines in reports.items() if "COMPARE" in request) >= 10
         assert sum(len(lines) > 2 for request, lines in reports.items() if "VERDICT" in request) >= 10
 
-        server.terminate()
-        assert server.wait(10) == 0
-    finally:
-        server.kill()
+        assert server.shut_down() == 0
 
 
-if __name__ == "__main__":
-    main()
+main()
