@@ -1,14 +1,12 @@
-// Gathers a recipe's saved tastings, taster by taster, into its tally or its times, or two recipes'
-// into a contest.
+// Finds each taster's saved tastings of a recipe, and deals two recipes' tasters into a contest.
 import ./contests { Contest, Group, max_groups }
 import ./pairs
 import ./state { Panel }
-import ./tallies { Tally, vote }
+import ./tallies { is_tally_of, Tally, vote }
 import ./tastings { Tasting }
 import ./terms {
-  Code, Elapsed, max_sensations, moment_count, MomentIndex, Name, SensationCount, SensationIndex,
+  Code, max_sensations, moment_count, MomentIndex, Name, SensationCount, SensationIndex,
 }
-import ./timings { length_of, Lengths, Phase }
 
 part proofs/gathering
 
@@ -18,7 +16,7 @@ pub spec fn times_tasted(panel: Panel, codes: [Code], taster: Name) -> Int {
 }
 
 // The taster's saved tastings of these codes, in the codes' order.
-spec fn saved_repeats(panel: Panel, codes: [Code], taster: Name) -> [Tasting] {
+pub spec fn saved_repeats(panel: Panel, codes: [Code], taster: Name) -> [Tasting] {
   claim result.size == times_tasted(panel, codes, taster) by {
     each_tasting_comes_once(panel, codes, taster)
   }
@@ -26,110 +24,10 @@ spec fn saved_repeats(panel: Panel, codes: [Code], taster: Name) -> [Tasting] {
   codes.filter_map(code => panel.saved(taster, code))
 }
 
-// **No extra weight.** Each taster counts once, and each of their tastings once within their vote.
-spec fn is_tally_of(found: Tally, tasters: [Name], repeats: fn(Name) -> [Tasting]) -> Bool {
-  found.tasters == tasters.count(taster => not repeats(taster).is_empty())
-    and every moment in 0..moment_count {
-      every sensation in 0..max_sensations {
-        found.moments[moment].weights[sensation]
-          == tasters.sum(taster => vote(repeats(taster), moment, sensation))
-      }
-    }
-}
-
-pub fn tally(panel: Panel, tasters: [Name], codes: [Code]) -> Tally {
-  claim is_tally_of(result, tasters, taster => saved_repeats(panel, codes, taster))
-
-  var found = Tally()
-  for done, taster in tasters {
-    invariant is_tally_of(found, tasters[..done], each => saved_repeats(panel, codes, each))
-
-    repeats = repeats_of(panel, codes, taster)
-    if not repeats.is_empty() { found.add_taster(repeats) }
-  }
-
-  found
-}
-
-fn repeats_of(panel: Panel, codes: [Code], taster: Name) -> List<Tasting> {
+pub fn repeats_of(panel: Panel, codes: [Code], taster: Name) -> List<Tasting> {
   claim result == saved_repeats(panel, codes, taster)
 
   codes.filter_map(code => panel.tasting(taster, code))
-}
-
-spec fn saved_lengths(panel: Panel, codes: [Code], taster: Name, phase: Phase) -> [Elapsed] {
-  saved_repeats(panel, codes, taster).map(tasting => length_of(tasting, phase))
-}
-
-pub fn lengths(panel: Panel, codes: [Code], phase: Phase) -> List<Lengths> {
-  // Each taster of the recipe comes once, with each of their saved tastings of it.
-  spec counted = panel.tasters().filter(taster => times_tasted(panel, codes, taster) > 0)
-  claim result.size == counted.size and every i, taster in counted {
-    result[i] == saved_lengths(panel, codes, taster, phase)
-      and result[i].size == times_tasted(panel, codes, taster)
-  }
-
-  panel.tasters()
-    .filter(taster => has_tasted(panel, codes, taster))
-    .map(taster => Lengths(repeats_of(panel, codes, taster).map(each => length_of(each, phase))))
-}
-
-// Whether the two have the same tasters and tastings, but every press and stop is a second later.
-pub spec fn is_a_second_later(late: Panel, early: Panel) -> Bool {
-  late.tasters() == early.tasters() and every taster: Name {
-    every code: Code {
-      match (late.saved(taster, code), early.saved(taster, code)) {
-        (some(now), some(was)) => now.stopped_at == was.stopped_at + 1_000
-          and now.presses.size == was.presses.size
-          and every i, press in was.presses { now.presses[i].at == press.at + 1_000 }
-        (now, was) => now is none and was is none
-      }
-    }
-  }
-}
-
-// Each wait figure is then a second longer, and the mouthful figures are the same.
-pub proof fn a_delay_only_lengthens_the_wait(
-  early: Panel,
-  late: Panel,
-  codes: [Code],
-  phase: Phase,
-) {
-  require is_a_second_later(late, early)
-
-  spec gain = if phase is :wait { 100 } else { 0 }
-  claim if lengths(early, codes, phase) returns before {
-    if lengths(late, codes, phase) returns after {
-      after.size == before.size
-        and if not before.is_empty() {
-          (was, now) = (timings.figures(before), timings.figures(after))
-          now.average == was.average + gain
-            and now.shortest == was.shortest + gain
-            and now.longest == was.longest + gain
-        }
-    }
-  }
-
-  seconds = if phase is :wait { 1 } else { 0 }
-  prove every taster in early.tasters() {
-    times_tasted(late, codes, taster) == times_tasted(early, codes, taster)
-  }
-
-  prove every taster in early.tasters() {
-    timings.is_longer_by(
-      saved_lengths(late, codes, taster, phase),
-      saved_lengths(early, codes, taster, phase),
-      seconds,
-    )
-  } by {
-    own_lengths_move(early, late, codes, taster, phase)
-  }
-
-  if lengths(early, codes, phase) returns before {
-    if lengths(late, codes, phase) returns after {
-      if not before.is_empty() { timings.figures_move_together(before, after, seconds) }
-    }
-  }
 }
 
 // The taster's tastings of their `own` codes, once their pairs are exchanged.
@@ -269,7 +167,7 @@ pub fn tasters_of_both(panel: Panel, recipe: [Code], control: [Code]) -> List<Na
     .filter(taster => has_tasted(panel, recipe, taster) and has_tasted(panel, control, taster))
 }
 
-fn has_tasted(panel: Panel, codes: [Code], taster: Name) -> Bool {
+pub fn has_tasted(panel: Panel, codes: [Code], taster: Name) -> Bool {
   claim result == (times_tasted(panel, codes, taster) > 0)
 
   codes.any(code => panel.tasting(taster, code) is not none)

@@ -71,7 +71,7 @@ fn profile_of(state: State, session: Name, recipe: Name) -> Profile {
       and not plan.codes_of(recipe).is_empty())
   claim if succeeds {
     panel = state.panel(session)
-    result.tally == gathering.tally(panel, panel.tasters(), state.session(session).codes_of(recipe))
+    result.tally == tallies.gather(panel, panel.tasters(), state.session(session).codes_of(recipe))
   }
 
   // Chance is one in however many sensations the session offered, whether or not they were pressed.
@@ -81,7 +81,7 @@ fn profile_of(state: State, session: Name, recipe: Name) -> Profile {
   codes = plan.codes_of(recipe)
   if codes.is_empty() { fail Rejection.no_such_recipe }
   panel = state.panel(session)
-  Profile(gathering.tally(panel, panel.tasters(), codes), plan.sensations.size)
+  Profile(tallies.gather(panel, panel.tasters(), codes), plan.sensations.size)
 }
 
 // The first line says how many tasters each recipe had, and how many votes a sensation needed.
@@ -298,15 +298,15 @@ fn timing(panel: Panel, plan: Session, recipe: Name) -> Text {
   }
 
   claim if succeeds {
-    waits = gathering.lengths(panel, plan.codes_of(recipe), :wait)
-    mouthfuls = gathering.lengths(panel, plan.codes_of(recipe), :mouthful)
+    waits = timings.gather(panel, plan.codes_of(recipe), :wait)
+    mouthfuls = timings.gather(panel, plan.codes_of(recipe), :mouthful)
     result == protocol.listing(timing_lines(waits, mouthfuls), timing_counts(waits))
   }
 
   codes = plan.codes_of(recipe)
   if codes.is_empty() { fail Rejection.no_such_recipe }
-  waits = gathering.lengths(panel, codes, :wait)
-  mouthfuls = gathering.lengths(panel, codes, :mouthful)
+  waits = timings.gather(panel, codes, :wait)
+  mouthfuls = timings.gather(panel, codes, :mouthful)
   protocol.listing(timing_lines(waits, mouthfuls), timing_counts(waits))
 }
 

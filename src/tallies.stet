@@ -1,8 +1,11 @@
 // Adds up a recipe's tastings. Each taster has one vote at each moment, which is shared equally
 // among their tastings of the recipe.
+import ./gathering { repeats_of, saved_repeats }
+import ./state { Panel }
 import ./tastings { Tasting }
 import ./terms {
-  max_repeats, max_sensations, max_tasters, moment_count, MomentIndex, SensationIndex, TasterCount,
+  Code, Name, max_repeats, max_sensations, max_tasters, moment_count, MomentIndex, SensationIndex,
+  TasterCount,
 }
 
 // The weight of one vote. Every number up to max_repeats divides it, so nothing is rounded.
@@ -81,4 +84,30 @@ pub fn Tally.add_taster(edit self, repeats: [Tasting]) {
   }
 
   @tasters += 1
+}
+
+// **No extra weight.** Each taster counts once, and each of their tastings once within their vote.
+pub spec fn is_tally_of(found: Tally, tasters: [Name], repeats: fn(Name) -> [Tasting]) -> Bool {
+  found.tasters == tasters.count(taster => not repeats(taster).is_empty())
+    and every moment in 0..moment_count {
+      every sensation in 0..max_sensations {
+        found.moments[moment].weights[sensation]
+          == tasters.sum(taster => vote(repeats(taster), moment, sensation))
+      }
+    }
+}
+
+// `codes` are the recipe's.
+pub fn gather(panel: Panel, tasters: [Name], codes: [Code]) -> Tally {
+  claim is_tally_of(result, tasters, taster => saved_repeats(panel, codes, taster))
+
+  var found = Tally()
+  for done, taster in tasters {
+    invariant is_tally_of(found, tasters[..done], each => saved_repeats(panel, codes, each))
+
+    repeats = repeats_of(panel, codes, taster)
+    if not repeats.is_empty() { found.add_taster(repeats) }
+  }
+
+  found
 }

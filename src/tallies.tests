@@ -1,4 +1,5 @@
-import ./fixtures { tasting }
+import ./fixtures { holding, save_session, Tasted, tasting }
+import ./state { State }
 
 test "tasting again in the same way changes nothing" {
   mouthful = tasting([(0, 3), (40, 1), (90, 19)], 100)
@@ -15,4 +16,32 @@ test "a taster whose tastings disagree splits their vote" {
   expect tally.tasters == 2
   expect tally.moments[49].weights[..3] == [one_vote, 0, one_vote]
   expect tally.moments[50].weights[..3] == [one_vote * 2 / 3, one_vote / 3, one_vote]
+}
+
+test "a tally has each taster once, and nothing from another recipe or session" {
+  samples: [(Code, Name)] = [
+    ("305", "classic"),
+    ("417", "classic"),
+    ("862", "light"),
+    ("999", "classic"),
+  ]
+  tasters: [Name] = ["ann", "bo", "cy", "ann"]
+  var state = State()
+  save_session(edit state, "crisps", samples, tasters, [
+    Tasted { taster: "ann", code: "305", tasting: holding(0) },
+    Tasted { taster: "ann", code: "417", tasting: holding(0) },
+    Tasted { taster: "ann", code: "999", tasting: holding(1) },
+    Tasted { taster: "bo", code: "999", tasting: holding(1) },
+    Tasted { taster: "bo", code: "862", tasting: holding(2) },
+    Tasted { taster: "cy", code: "862", tasting: holding(2) },
+  ])
+  save_session(edit state, "crisps-2", samples, tasters, [
+    Tasted { taster: "cy", code: "417", tasting: holding(2) },
+  ])
+
+  state.apply(:close("crisps"))
+  panel = state.panel("crisps")
+  found = gather(panel, panel.tasters(), state.session("crisps").codes_of("classic"))
+  expect found.tasters == 2
+  expect found.moments[0].weights[..3] == [one_vote * 2 / 3, one_vote * 4 / 3, 0]
 }

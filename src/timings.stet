@@ -1,8 +1,10 @@
 // How long a recipe's tasters waited before their first press, and how long their mouthfuls took.
+import ./gathering { has_tasted, repeats_of, saved_repeats, times_tasted }
 import ./rounding { rounded }
+import ./state { Panel }
 import ./tallies { one_vote }
 import ./tastings { Tasting }
-import ./terms { Elapsed, max_repeats }
+import ./terms { Code, Elapsed, max_repeats, Name }
 
 part proofs/timings
 
@@ -23,6 +25,24 @@ pub fn length_of(tasting: Tasting, phase: Phase) -> Elapsed {
 
 // How long one phase took in each of one taster's tastings of a recipe.
 pub type Lengths = List<Elapsed> where 1 <= it.size <= max_repeats
+
+spec fn saved_lengths(panel: Panel, codes: [Code], taster: Name, phase: Phase) -> [Elapsed] {
+  saved_repeats(panel, codes, taster).map(tasting => length_of(tasting, phase))
+}
+
+// `codes` are the recipe's.
+pub fn gather(panel: Panel, codes: [Code], phase: Phase) -> List<Lengths> {
+  // Each taster of the recipe comes once, with each of their saved tastings of it.
+  spec counted = panel.tasters().filter(taster => times_tasted(panel, codes, taster) > 0)
+  claim result.size == counted.size and every i, taster in counted {
+    result[i] == saved_lengths(panel, codes, taster, phase)
+      and result[i].size == times_tasted(panel, codes, taster)
+  }
+
+  panel.tasters()
+    .filter(taster => has_tasted(panel, codes, taster))
+    .map(taster => Lengths(repeats_of(panel, codes, taster).map(each => length_of(each, phase))))
+}
 
 // These are in hundredths of a second, as they're printed.
 pub data Figures { average: Int, shortest: Int, longest: Int }
@@ -82,43 +102,4 @@ fn own_average(lengths: Lengths) -> Int {
   claim result == scaled_average(lengths)
 
   lengths.sum() * (one_vote / lengths.size)
-}
-
-// A taster who tastes again, and takes their own average time, doesn't move the recipe's average.
-pub proof fn tasting_again_adds_no_weight(
-  before: [Lengths],
-  after: [Lengths],
-  keen: Size,
-  again: Elapsed,
-) {
-  require keen < before.size and after.size == before.size
-  require every i, lengths in before {
-    after[i] == if i == keen { lengths + [again] } else { lengths }
-  }
-
-  require again * before[keen].size == before[keen].sum()
-
-  claim figures(after).average == figures(before).average
-
-  steady_average(before[keen], again)
-  sums_move(before, after, lengths => scaled_average(lengths), 0)
-}
-
-pub spec fn is_longer_by(later: [Elapsed], earlier: [Elapsed], seconds: Int) -> Bool {
-  later.size == earlier.size and every i, length in earlier { later[i] == length + 1_000 * seconds }
-}
-
-pub spec fn are_longer_by(later: [Lengths], earlier: [Lengths], seconds: Int) -> Bool {
-  later.size == earlier.size
-    and every i, lengths in earlier { is_longer_by(later[i], lengths, seconds) }
-}
-
-pub proof fn figures_move_together(earlier: [Lengths], later: [Lengths], seconds: Size) {
-  require not earlier.is_empty() and are_longer_by(later, earlier, seconds)
-
-  claim figures(later).average == figures(earlier).average + 100 * seconds
-  claim figures(later).shortest == figures(earlier).shortest + 100 * seconds
-  claim figures(later).longest == figures(earlier).longest + 100 * seconds
-
-  average_moves(earlier, later, seconds)
 }

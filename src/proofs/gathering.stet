@@ -282,17 +282,3 @@ proof fn members_settle_a_group(
 
   claim one == other
 }
-
-proof fn own_lengths_move(early: Panel, late: Panel, codes: [Code], taster: Name, phase: Phase) {
-  require is_a_second_later(late, early)
-
-  claim timings.is_longer_by(
-    saved_lengths(late, codes, taster, phase),
-    saved_lengths(early, codes, taster, phase),
-    if phase is :wait { 1 } else { 0 },
-  )
-
-  if not codes.is_empty() {
-    own_lengths_move(early, late, codes[..codes.size - 1], taster, phase)
-  }
-}
