@@ -1,7 +1,7 @@
 // Proves that luck alone rarely gets `different`, from the saved tastings to the verdict. Nothing
 // calls this code.
 import ./contests { Contest }
-import ./gathering { contest }
+import ./dealing { contest }
 import ./state { Panel }
 import ./terms { Code, SensationCount }
 import ./verdicts { judge, Judgment, RecipeCount }
@@ -26,7 +26,7 @@ pub proof fn few_swaps_would_be_different(
     and afresh.size == panels.size
     and judgments.size == panels.size
   require every swap, panel in panels {
-    gathering.is_swap_of(panel, real, recipe, control, swap)
+    dealing.is_swap_of(panel, real, recipe, control, swap)
       and contest(panel, recipe, control, buttons) returns _
       and afresh[swap] == contest(panel, recipe, control, buttons)
   }
@@ -39,7 +39,7 @@ pub proof fn few_swaps_would_be_different(
     < 5 * panels.size
 
   prove every swap, dealt in afresh { dealt.is_swap_of(original, swap) } by {
-    gathering.a_swap_could_be_real(panels[swap], real, recipe, control, buttons, swap)
+    dealing.a_swap_could_be_real(panels[swap], real, recipe, control, buttons, swap)
   }
 
   verdicts.luck_is_rarely_different(original, recipes, afresh, judgments)

@@ -1,7 +1,7 @@
 // The results of a closed session, as the leader reads them.
 import ./contests { Contest, no_swap }
+import ./dealing
 import ./differences { leads }
-import ./gathering
 import ./profiles { Profile }
 import ./protocol { Report }
 import ./rejection { Rejection }
@@ -224,15 +224,11 @@ fn lines_for(
 
 fn contest_of(panel: Panel, plan: Session, control: Name, recipe: Name) -> Contest {
   claim if succeeds {
-    result == gathering.contest(
-      panel,
-      plan.codes_of(recipe),
-      plan.codes_of(control),
-      plan.sensations.size,
-    )
+    result
+      == dealing.contest(panel, plan.codes_of(recipe), plan.codes_of(control), plan.sensations.size)
   }
 
-  gathering.contest(panel, plan.codes_of(recipe), plan.codes_of(control), plan.sensations.size)
+  dealing.contest(panel, plan.codes_of(recipe), plan.codes_of(control), plan.sensations.size)
 }
 
 fn verdict_line(contest: Contest, judgment: Judgment, recipe: Name) -> Text {

@@ -1,13 +1,6 @@
-part of gathering
+part of dealing
 
-proof fn each_tasting_comes_once(panel: Panel, codes: [Code], taster: Name) {
-  claim codes.filter_map(code => panel.saved(taster, code)).size
-    == times_tasted(panel, codes, taster)
-
-  if not codes.is_empty() {
-    each_tasting_comes_once(panel, codes[..codes.size - 1], taster)
-  }
-}
+// ## Each taster counts once
 
 proof fn tasters_add_up(
   groups: [Group],
@@ -102,6 +95,8 @@ proof fn late_groups_are_empty(group: Int, tasters: [Name]) {
   claim hand(group, tasters).is_empty()
 }
 
+// ## There is only one way to deal
+
 proof fn keys_settle_a_ranking(
   one: [Name],
   other: [Name],
@@ -115,6 +110,50 @@ proof fn keys_settle_a_ranking(
   claim one == other
 
   stable_sorts_agree(one, other, tasters, (a, b) => f(a) > f(b))
+}
+
+proof fn members_settle_a_group(
+  one: Group,
+  other: Group,
+  panel: Panel,
+  members: [Name],
+  recipe: [Code],
+  control: [Code],
+) {
+  require is_group_of(one, panel, members, recipe, control)
+    and is_group_of(other, panel, members, recipe, control)
+
+  claim one == other
+}
+
+// ## Naming the other recipe as the control
+
+pub proof fn an_exchange_is_a_mirror(
+  panel: Panel,
+  first: [Code],
+  second: [Code],
+  buttons: SensationCount,
+) {
+  claim if contest(panel, first, second, buttons) returns one {
+    if contest(panel, second, first, buttons) returns other { other.is_mirror_of(one) }
+  }
+
+  if contest(panel, first, second, buttons) returns one {
+    if contest(panel, second, first, buttons) returns other {
+      an_exchange_keeps_the_order(panel, first, second)
+      tasters = dealing_order(panel, first, second)
+      prove every i, group in one.groups { other.groups[i] == group.mirrored() } by {
+        members_settle_a_group(
+          other.groups[i],
+          group.mirrored(),
+          panel,
+          hand(i, tasters),
+          second,
+          first,
+        )
+      }
+    }
+  }
 }
 
 proof fn an_exchange_keeps_the_order(panel: Panel, first: [Code], second: [Code]) {
@@ -141,6 +180,86 @@ proof fn an_exchange_keeps_the_order(panel: Panel, first: [Code], second: [Code]
     taster => distance(panel, first, second, taster),
     taster => distance(panel, second, first, taster),
   )
+}
+
+// ## Swaps as the real tastings
+
+// Whether `swapped` has what would have been saved, had that swap been the real tastings.
+pub spec fn is_swap_of(
+  swapped: Panel,
+  real: Panel,
+  recipe: [Code],
+  control: [Code],
+  swap: Int,
+) -> Bool {
+  order = dealing_order(real, recipe, control)
+  swapped.tasters() == real.tasters() and every taster: Name {
+    is_in_swap = order.find(taster) is some(seat) and contests.is_swapped(swap, seat % 12)
+    has_repeats_of(swapped, real, recipe, control, taster, is_in_swap)
+  }
+}
+
+spec fn has_repeats_of(
+  swapped: Panel,
+  real: Panel,
+  recipe: [Code],
+  control: [Code],
+  taster: Name,
+  is_in_swap: Bool,
+) -> Bool {
+  if is_in_swap {
+    saved_repeats(swapped, recipe, taster) == swapped_repeats(real, recipe, control, taster)
+      and saved_repeats(swapped, control, taster) == swapped_repeats(real, control, recipe, taster)
+  } else {
+    saved_repeats(swapped, recipe, taster) == saved_repeats(real, recipe, taster)
+      and saved_repeats(swapped, control, taster) == saved_repeats(real, control, taster)
+  }
+}
+
+// A swap's tastings, paired and dealt afresh, make just the contest that the swap stood for.
+pub proof fn a_swap_could_be_real(
+  swapped: Panel,
+  real: Panel,
+  recipe: [Code],
+  control: [Code],
+  buttons: SensationCount,
+  swap: Int,
+) {
+  require contest(real, recipe, control, buttons) returns _
+    and contest(swapped, recipe, control, buttons) returns _
+
+  (one, other) =
+    (contest(real, recipe, control, buttons), contest(swapped, recipe, control, buttons))
+
+  require 0 <= swap < one.swap_count() and is_swap_of(swapped, real, recipe, control, swap)
+
+  claim other.is_swap_of(one, swap)
+
+  a_swap_keeps_the_order(swapped, real, recipe, control, swap)
+  order = dealing_order(real, recipe, control)
+  prove order.all_distinct(taster => taster)
+  prove every i, group in one.groups {
+    other.groups[i] == group.after(contests.is_swapped(swap, i))
+  } by {
+    is_in_swap = contests.is_swapped(swap, i)
+    members = hand(i, order)
+    a_hand_has_its_seats(i, order)
+
+    // A group's members are all in the swap, or none is.
+    prove every taster in members {
+      has_repeats_of(swapped, real, recipe, control, taster, is_in_swap)
+    }
+
+    a_swap_turns_a_group(group, swapped, real, members, recipe, control, is_in_swap)
+    members_settle_a_group(
+      other.groups[i],
+      group.after(is_in_swap),
+      swapped,
+      members,
+      recipe,
+      control,
+    )
+  }
 }
 
 proof fn a_swap_keeps_the_order(
@@ -267,18 +386,4 @@ proof fn same_repeats(
   require is_tally_of(found, tasters, f) and every taster in tasters { f(taster) == g(taster) }
 
   claim is_tally_of(found, tasters, g)
-}
-
-proof fn members_settle_a_group(
-  one: Group,
-  other: Group,
-  panel: Panel,
-  members: [Name],
-  recipe: [Code],
-  control: [Code],
-) {
-  require is_group_of(one, panel, members, recipe, control)
-    and is_group_of(other, panel, members, recipe, control)
-
-  claim one == other
 }
