@@ -1,9 +1,10 @@
-// The results of a closed session, as the leader reads them.
+// The results of a closed session, as the leader reads them. Each report has a section, which
+// begins with a function from the session's panel and plan to the reply.
 import ./contests { Contest, no_swap }
 import ./dealing
 import ./differences { leads }
 import ./profiles { Profile }
-import ./protocol { Report }
+import ./protocol { listing, Report }
 import ./rejection { Rejection }
 import ./rounding { rounded }
 import ./sessions { Session }
@@ -11,99 +12,80 @@ import ./spans { Span }
 import ./state { Panel, State }
 import ./stretches { Stretch }
 import ./tallies { one_vote }
-import ./terms { moment_count, MomentIndex, Name, SensationIndex }
+import ./terms { Code, moment_count, MomentIndex, Name, SensationIndex }
 import ./timings { Figures, Lengths }
 import ./verdicts { Judgment, RecipeCount }
 
 // Returns the reply.
 pub fn write(state: State, session: Name, report: Report) -> Text {
-  // Each report is made from the recipes that were asked for, with the session's own sensations.
+  // Each report is made from the session and the recipes that were asked for.
   claim if succeeds {
-    names = state.session(session).sensations
+    (panel, plan) = (state.panel(session), state.session(session))
     match report {
-      :sequence(recipe) => {
-        profile = profile_of(state, session, recipe)
-        result == listing(sequence_lines(profile, names), [profile])
-      }
-      :shares(recipe) => {
-        profile = profile_of(state, session, recipe)
-        result == listing(shares_lines(profile, names), [profile])
-      }
-      :compare(first_recipe, second_recipe) => {
-        first = profile_of(state, session, first_recipe)
-        second = profile_of(state, session, second_recipe)
-        lines = comparison_lines(first_recipe, first, second_recipe, second, names)
-        result == listing(lines, [first, second])
-      }
-      :verdict(control, recipes) => result == protocol.listing(
-        verdict_lines(state.panel(session), state.session(session), control, recipes)
-      )
-      :timing(recipe) => result == timing(state.panel(session), state.session(session), recipe)
+      :sequence(recipe) => result == sequence(panel, plan, recipe)
+      :shares(recipe) => result == shares(panel, plan, recipe)
+      :compare(first, second) => result == comparison(panel, plan, first, second)
+      :verdict(control, recipes) => result == verdict(panel, plan, control, recipes)
+      :timing(recipe) => result == timing(panel, plan, recipe)
     }
   }
 
-  names = state.session(session).sensations
+  plan = state.session(session)
+  panel = state.panel(session)
   match report {
-    :sequence(recipe) => {
-      profile = profile_of(state, session, recipe)
-      listing(sequence_lines(profile, names), [profile])
-    }
-    :shares(recipe) => {
-      profile = profile_of(state, session, recipe)
-      listing(shares_lines(profile, names), [profile])
-    }
-    :compare(first_recipe, second_recipe) => {
-      first = profile_of(state, session, first_recipe)
-      second = profile_of(state, session, second_recipe)
-      listing(comparison_lines(first_recipe, first, second_recipe, second, names), [first, second])
-    }
-    :verdict(control, recipes) => protocol.listing(
-      verdict_lines(state.panel(session), state.session(session), control, recipes)
-    )
-    :timing(recipe) => timing(state.panel(session), state.session(session), recipe)
+    :sequence(recipe) => sequence(panel, plan, recipe)
+    :shares(recipe) => shares(panel, plan, recipe)
+    :compare(first, second) => comparison(panel, plan, first, second)
+    :verdict(control, recipes) => verdict(panel, plan, control, recipes)
+    :timing(recipe) => timing(panel, plan, recipe)
   }
 }
 
-fn profile_of(state: State, session: Name, recipe: Name) -> Profile {
-  claim succeeds
-    == (state.sessions.row(session) is some(plan)
-      and plan.is_closed
-      and not plan.codes_of(recipe).is_empty())
+// ## What the reports share
+
+// Every report refuses an open session or an unknown recipe here.
+fn known_codes(plan: Session, recipe: Name) -> List<Code> {
+  claim if not plan.is_closed {
+    fails Rejection.session_open
+  } else if plan.codes_of(recipe).is_empty() {
+    fails Rejection.no_such_recipe
+  } else {
+    succeeds and result == plan.codes_of(recipe)
+  }
+
+  codes = plan.codes_of(recipe)
+  if codes.is_empty() { fail Rejection.no_such_recipe }
+  codes
+}
+
+fn profile_of(panel: Panel, plan: Session, recipe: Name) -> Profile {
+  claim succeeds == (plan.is_closed and not plan.codes_of(recipe).is_empty())
   claim if succeeds {
-    panel = state.panel(session)
-    result.tally == tallies.gather(panel, panel.tasters(), state.session(session).codes_of(recipe))
+    result.tally == tallies.gather(panel, panel.tasters(), plan.codes_of(recipe))
   }
 
   // Chance is one in however many sensations the session offered, whether or not they were pressed.
-  claim if succeeds { result.buttons == state.session(session).sensations.size }
+  claim if succeeds { result.buttons == plan.sensations.size }
 
-  plan = state.session(session)
-  codes = plan.codes_of(recipe)
-  if codes.is_empty() { fail Rejection.no_such_recipe }
-  panel = state.panel(session)
+  codes = known_codes(plan, recipe)
   Profile(tallies.gather(panel, panel.tasters(), codes), plan.sensations.size)
 }
 
-// The first line says how many tasters each recipe had, and how many votes a sensation needed.
-fn listing(lines: [Text], profiles: [Profile]) -> Text {
-  // Every line is sent, under the numbers of the profiles that it came from.
+// How many tasters each recipe had, and how many votes a sensation needed.
+fn profile_counts(profiles: [Profile]) -> Text {
   claim if profiles is [only] {
-    result == protocol.listing(lines, " tasters={only.tally.tasters} threshold={only.threshold}")
+    result == " tasters={only.tally.tasters} threshold={only.threshold}"
   }
 
   claim if profiles is [first, second] {
-    result == protocol.listing(
-      lines,
-      " tasters={first.tally.tasters},{second.tally.tasters} threshold={first.threshold},{second.threshold}",
-    )
+    result
+      == " tasters={first.tally.tasters},{second.tally.tasters} threshold={first.threshold},{second.threshold}"
   }
 
   tasters = profiles.map(profile => "{profile.tally.tasters}").join(",")
   thresholds = profiles.map(profile => "{profile.threshold}").join(",")
-  protocol.listing(lines, " tasters={tasters} threshold={thresholds}")
+  " tasters={tasters} threshold={thresholds}"
 }
-
-// ## Sequences
 
 // Whether the line gives the span's ends and the name of its sensation, and then `ending`.
 spec fn describes(line: [u8], span: Span, names: [Name], ending: [u8]) -> Bool {
@@ -117,6 +99,22 @@ spec fn describes(line: [u8], span: Span, names: [Name], ending: [u8]) -> Bool {
         + ending
 }
 
+fn span_line(span: Span, names: [Name]) -> Text {
+  "{span.start} {span.end} {names[span.sensation]}"
+}
+
+// ## Sequences
+
+fn sequence(panel: Panel, plan: Session, recipe: Name) -> Text {
+  claim if succeeds {
+    profile = profile_of(panel, plan, recipe)
+    result == listing(sequence_lines(profile, plan.sensations), profile_counts([profile]))
+  }
+
+  profile = profile_of(panel, plan, recipe)
+  listing(sequence_lines(profile, plan.sensations), profile_counts([profile]))
+}
+
 fn sequence_lines(profile: Profile, names: [Name]) -> List<Text> {
   claim result.size == profile.sequence().size
   claim every i, span in profile.sequence() { describes(result[i], span, names, "") }
@@ -124,11 +122,87 @@ fn sequence_lines(profile: Profile, names: [Name]) -> List<Text> {
   profile.sequence().map(span => span_line(span, names))
 }
 
-fn span_line(span: Span, names: [Name]) -> Text {
-  "{span.start} {span.end} {names[span.sensation]}"
+// ## Shares
+
+fn shares(panel: Panel, plan: Session, recipe: Name) -> Text {
+  claim if succeeds {
+    profile = profile_of(panel, plan, recipe)
+    result == listing(shares_lines(profile, plan.sensations), profile_counts([profile]))
+  }
+
+  profile = profile_of(panel, plan, recipe)
+  listing(shares_lines(profile, plan.sensations), profile_counts([profile]))
+}
+
+spec fn share_text(
+  profile: Profile,
+  moment: MomentIndex,
+  sensation: SensationIndex,
+  names: [Name],
+) -> [u8] {
+  tenths = tenths_of_percent(profile, moment, sensation)
+  " "
+    + (names.get(sensation) else "")
+    + "="
+    + signed_decimal(tenths / 10)
+    + "."
+    + signed_decimal(tenths % 10)
+}
+
+// The moment, and then each sensation that clears chance.
+spec fn shares_text(profile: Profile, moment: MomentIndex, names: [Name]) -> [u8] {
+  signed_decimal(moment) + profile.sensations_at(moment)
+    .flat_map(sensation => share_text(profile, moment, sensation, names))
+}
+
+fn shares_lines(profile: Profile, names: [Name]) -> List<Text> {
+  claim result.size == moment_count
+  claim every moment in 0..moment_count { result[moment] == shares_text(profile, moment, names) }
+
+  List.filled_by(moment_count, moment => shares_line(profile, moment, names))
+}
+
+fn shares_line(profile: Profile, moment: MomentIndex, names: [Name]) -> Text {
+  claim result == shares_text(profile, moment, names)
+
+  var line = "{moment}"
+  cleared = profile.sensations_at(moment)
+  for done, sensation in cleared {
+    invariant line
+      == signed_decimal(moment)
+        + cleared[..done].flat_map(each => share_text(profile, moment, each, names))
+
+    tenths = tenths_of_percent(profile, moment, sensation)
+    line.add(" {names[sensation]}={tenths / 10}.{tenths % 10}")
+  }
+
+  line
+}
+
+fn tenths_of_percent(profile: Profile, moment: MomentIndex, sensation: SensationIndex) -> Int {
+  // It's within half a tenth of the exact share.
+  spec total = profile.tally.tasters * one_vote
+  claim -total <= 2 * (result * total - 1_000 * profile.weight(moment, sensation)) <= total
+
+  all_votes = profile.tally.tasters * one_vote
+  (1_000 * profile.weight(moment, sensation) + all_votes / 2) / all_votes
 }
 
 // ## Comparisons
+
+fn comparison(panel: Panel, plan: Session, first_recipe: Name, second_recipe: Name) -> Text {
+  claim if succeeds {
+    first = profile_of(panel, plan, first_recipe)
+    second = profile_of(panel, plan, second_recipe)
+    lines = comparison_lines(first_recipe, first, second_recipe, second, plan.sensations)
+    result == listing(lines, profile_counts([first, second]))
+  }
+
+  first = profile_of(panel, plan, first_recipe)
+  second = profile_of(panel, plan, second_recipe)
+  lines = comparison_lines(first_recipe, first, second_recipe, second, plan.sensations)
+  listing(lines, profile_counts([first, second]))
+}
 
 fn comparison_lines(
   first_recipe: Name,
@@ -159,6 +233,14 @@ fn comparison_lines(
 
 // ## Verdicts
 
+fn verdict(panel: Panel, plan: Session, control: Name, recipes: [Name]) -> Text {
+  claim if succeeds {
+    result == listing(verdict_lines(panel, plan, control, recipes))
+  }
+
+  listing(verdict_lines(panel, plan, control, recipes))
+}
+
 fn verdict_lines(panel: Panel, plan: Session, control: Name, recipes: [Name]) -> List<Text> {
   claim if succeeds {
     count = check_recipes(plan, control, recipes)
@@ -185,9 +267,7 @@ fn check_recipes(plan: Session, control: Name, recipes: [Name]) -> RecipeCount {
   }
 
   names = [control] + recipes
-  for name in names {
-    if plan.codes_of(name).is_empty() { fail Rejection.no_such_recipe }
-  }
+  for name in names { _ = known_codes(plan, name) }
 
   count = RecipeCount.of(recipes.size) else fail Rejection.too_many
   for name in names {
@@ -296,14 +376,13 @@ fn timing(panel: Panel, plan: Session, recipe: Name) -> Text {
   claim if succeeds {
     waits = timings.gather(panel, plan.codes_of(recipe), :wait)
     mouthfuls = timings.gather(panel, plan.codes_of(recipe), :mouthful)
-    result == protocol.listing(timing_lines(waits, mouthfuls), timing_counts(waits))
+    result == listing(timing_lines(waits, mouthfuls), timing_counts(waits))
   }
 
-  codes = plan.codes_of(recipe)
-  if codes.is_empty() { fail Rejection.no_such_recipe }
+  codes = known_codes(plan, recipe)
   waits = timings.gather(panel, codes, :wait)
   mouthfuls = timings.gather(panel, codes, :mouthful)
-  protocol.listing(timing_lines(waits, mouthfuls), timing_counts(waits))
+  listing(timing_lines(waits, mouthfuls), timing_counts(waits))
 }
 
 fn timing_counts(by_taster: [Lengths]) -> Text {
@@ -336,59 +415,3 @@ fn figures_text(figures: Figures) -> Text {
 }
 
 fn seconds(hundredths: Int) -> Text { "{hundredths / 100}.{(hundredths % 100).zero_pad(2)}" }
-
-// ## Shares
-
-spec fn share_text(
-  profile: Profile,
-  moment: MomentIndex,
-  sensation: SensationIndex,
-  names: [Name],
-) -> [u8] {
-  tenths = tenths_of_percent(profile, moment, sensation)
-  " "
-    + (names.get(sensation) else "")
-    + "="
-    + signed_decimal(tenths / 10)
-    + "."
-    + signed_decimal(tenths % 10)
-}
-
-// The moment, and then each sensation that clears chance.
-spec fn shares_text(profile: Profile, moment: MomentIndex, names: [Name]) -> [u8] {
-  signed_decimal(moment) + profile.sensations_at(moment)
-    .flat_map(sensation => share_text(profile, moment, sensation, names))
-}
-
-fn shares_lines(profile: Profile, names: [Name]) -> List<Text> {
-  claim result.size == moment_count
-  claim every moment in 0..moment_count { result[moment] == shares_text(profile, moment, names) }
-
-  List.filled_by(moment_count, moment => shares_line(profile, moment, names))
-}
-
-fn shares_line(profile: Profile, moment: MomentIndex, names: [Name]) -> Text {
-  claim result == shares_text(profile, moment, names)
-
-  var line = "{moment}"
-  cleared = profile.sensations_at(moment)
-  for done, sensation in cleared {
-    invariant line
-      == signed_decimal(moment)
-        + cleared[..done].flat_map(each => share_text(profile, moment, each, names))
-
-    tenths = tenths_of_percent(profile, moment, sensation)
-    line.add(" {names[sensation]}={tenths / 10}.{tenths % 10}")
-  }
-
-  line
-}
-
-fn tenths_of_percent(profile: Profile, moment: MomentIndex, sensation: SensationIndex) -> Int {
-  // It's within half a tenth of the exact share.
-  spec total = profile.tally.tasters * one_vote
-  claim -total <= 2 * (result * total - 1_000 * profile.weight(moment, sensation)) <= total
-
-  all_votes = profile.tally.tasters * one_vote
-  (1_000 * profile.weight(moment, sensation) + all_votes / 2) / all_votes
-}
