@@ -1,12 +1,12 @@
-// The results of a closed session, as the leader reads them. Each report has a section, which
-// begins with a function from the session's panel and plan to the reply.
+// The results of a closed session, as the leader reads them. Each report has a section, whose first
+// function makes the reply.
 import ./contests { Contest, no_swap }
 import ./dealing
 import ./differences { leads }
 import ./profiles { Profile }
 import ./protocol { listing, Report }
 import ./rejection { Rejection }
-import ./rounding { rounded }
+import ./rounding { rounded, with_places }
 import ./sessions { Session }
 import ./spans { Span }
 import ./state { Panel, State }
@@ -134,6 +134,38 @@ fn shares(panel: Panel, plan: Session, recipe: Name) -> Text {
   listing(shares_lines(profile, plan.sensations), profile_counts([profile]))
 }
 
+fn shares_lines(profile: Profile, names: [Name]) -> List<Text> {
+  claim result.size == moment_count
+  claim every moment in 0..moment_count { result[moment] == shares_text(profile, moment, names) }
+
+  List.filled_by(moment_count, moment => shares_line(profile, moment, names))
+}
+
+fn shares_line(profile: Profile, moment: MomentIndex, names: [Name]) -> Text {
+  claim result == shares_text(profile, moment, names)
+
+  var line = "{moment}"
+  cleared = profile.sensations_at(moment)
+  for done, sensation in cleared {
+    invariant line
+      == signed_decimal(moment)
+        + cleared[..done].flat_map(each => share_text(profile, moment, each, names))
+
+    tenths = tenths_of_percent(profile, moment, sensation)
+    line.add(" {names[sensation]}={with_places(tenths, 1)}")
+  }
+
+  line
+}
+
+fn tenths_of_percent(profile: Profile, moment: MomentIndex, sensation: SensationIndex) -> Int {
+  // It's within half a tenth of the exact share.
+  spec total = profile.tally.tasters * one_vote
+  claim -total <= 2 * (result * total - 1_000 * profile.weight(moment, sensation)) <= total
+
+  rounded(1_000 * profile.weight(moment, sensation), profile.tally.tasters * one_vote)
+}
+
 spec fn share_text(
   profile: Profile,
   moment: MomentIndex,
@@ -153,39 +185,6 @@ spec fn share_text(
 spec fn shares_text(profile: Profile, moment: MomentIndex, names: [Name]) -> [u8] {
   signed_decimal(moment) + profile.sensations_at(moment)
     .flat_map(sensation => share_text(profile, moment, sensation, names))
-}
-
-fn shares_lines(profile: Profile, names: [Name]) -> List<Text> {
-  claim result.size == moment_count
-  claim every moment in 0..moment_count { result[moment] == shares_text(profile, moment, names) }
-
-  List.filled_by(moment_count, moment => shares_line(profile, moment, names))
-}
-
-fn shares_line(profile: Profile, moment: MomentIndex, names: [Name]) -> Text {
-  claim result == shares_text(profile, moment, names)
-
-  var line = "{moment}"
-  cleared = profile.sensations_at(moment)
-  for done, sensation in cleared {
-    invariant line
-      == signed_decimal(moment)
-        + cleared[..done].flat_map(each => share_text(profile, moment, each, names))
-
-    tenths = tenths_of_percent(profile, moment, sensation)
-    line.add(" {names[sensation]}={tenths / 10}.{tenths % 10}")
-  }
-
-  line
-}
-
-fn tenths_of_percent(profile: Profile, moment: MomentIndex, sensation: SensationIndex) -> Int {
-  // It's within half a tenth of the exact share.
-  spec total = profile.tally.tasters * one_vote
-  claim -total <= 2 * (result * total - 1_000 * profile.weight(moment, sensation)) <= total
-
-  all_votes = profile.tally.tasters * one_vote
-  (1_000 * profile.weight(moment, sensation) + all_votes / 2) / all_votes
 }
 
 // ## Comparisons
@@ -314,7 +313,7 @@ fn contest_of(panel: Panel, plan: Session, control: Name, recipe: Name) -> Conte
 fn verdict_line(contest: Contest, judgment: Judgment, recipe: Name) -> Text {
   p = rounded(10_000 * judgment.p_swaps, contest.swap_count())
   counted = "tasters={contest.tasters} threshold={contest.threshold}"
-  "{recipe} {judgment.verdict.name} {counted} p={p / 10_000}.{(p % 10_000).zero_pad(4)}"
+  "{recipe} {judgment.verdict.name} {counted} p={with_places(p, 4)}"
 }
 
 fn stretch_line(
@@ -359,7 +358,7 @@ fn leader_of(contest: Contest, stretch: Stretch, control: Name, recipe: Name) ->
 fn lead_text(contest: Contest, stretch: Stretch) -> Text {
   moments = stretch.span.end - stretch.span.start
   tenths = rounded(1_000 * stretch.weight, moments * contest.tasters * one_vote)
-  "{tenths / 10}.{tenths % 10}"
+  with_places(tenths, 1)
 }
 
 // ## Timings
@@ -414,4 +413,4 @@ fn figures_text(figures: Figures) -> Text {
   "average={seconds(figures.average)} {extremes}"
 }
 
-fn seconds(hundredths: Int) -> Text { "{hundredths / 100}.{(hundredths % 100).zero_pad(2)}" }
+fn seconds(hundredths: Int) -> Text { with_places(hundredths, 2) }
