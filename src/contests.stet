@@ -1,5 +1,8 @@
 // A recipe against the control, among the tasters who tasted both: which is ahead in each sensation
 // at each moment, and which would be if some of the tasters' tastings were swapped.
+//
+// A *swap* exchanges the two tastings of each pair, for some of the groups. A *mirror* changes no
+// tasting, and only names the other recipe as the control.
 import ./chance { is_unlikely }
 import ./tallies { one_vote, Tally }
 import ./terms {

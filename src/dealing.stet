@@ -68,7 +68,7 @@ fn dealing_order(panel: Panel, recipe: [Code], control: [Code]) -> List<Name> {
   claim are_ranked(
     result,
     tasters_of_both(panel, recipe, control),
-    taster => distance(panel, recipe, control, taster),
+    taster => saved_average_apart(panel, recipe, control, taster),
   )
 
   tasters_of_both(panel, recipe, control).sorted_by(
@@ -160,7 +160,7 @@ spec fn is_group_of(
     )
 }
 
-spec fn distance(panel: Panel, recipe: [Code], control: [Code], taster: Name) -> Int {
+spec fn saved_average_apart(panel: Panel, recipe: [Code], control: [Code], taster: Name) -> Int {
   pairs.average_apart(saved_repeats(panel, recipe, taster), saved_repeats(panel, control, taster))
 }
 

@@ -53,46 +53,46 @@ fn share(profile: Profile, moment: MomentIndex, sensation: SensationIndex) -> Sh
 }
 
 pub spec fn is_ahead(
-  leader: Profile,
+  recipe: Profile,
   other: Profile,
   moment: MomentIndex,
   sensation: SensationIndex,
 ) -> Bool {
-  ours = leader.weight(moment, sensation)
+  ours = recipe.weight(moment, sensation)
   theirs = other.weight(moment, sensation)
-  leader.clears_chance(moment, sensation)
+  recipe.clears_chance(moment, sensation)
     and is_significant(
       ours,
-      leader.tally.tasters * one_vote - ours,
+      recipe.tally.tasters * one_vote - ours,
       theirs,
       other.tally.tasters * one_vote - theirs,
     )
 }
 
 // Returns the spans in which a sensation is chosen more in one recipe than in the other.
-pub fn leads(leader: Profile, other: Profile) -> List<Span> {
+pub fn leads(recipe: Profile, other: Profile) -> List<Span> {
   // **Differences.** They're just the moments at which a sensation clears chance in this recipe,
   // and its share is significantly higher than in the other.
   claim every moment in 0..moment_count {
     every sensation in 0..max_sensations {
-      spans.is_covered(result, moment, sensation) == is_ahead(leader, other, moment, sensation)
+      spans.is_covered(result, moment, sensation) == is_ahead(recipe, other, moment, sensation)
     }
   }
 
   // A difference never reports a sensation that's down to chance, or names the wrong recipe.
   claim every span in result {
     every moment in span.start..span.end {
-      leader.clears_chance(moment, span.sensation)
-        and leader.weight(moment, span.sensation) * other.tally.tasters
-          > other.weight(moment, span.sensation) * leader.tally.tasters
+      recipe.clears_chance(moment, span.sensation)
+        and recipe.weight(moment, span.sensation) * other.tally.tasters
+          > other.weight(moment, span.sensation) * recipe.tally.tasters
     }
   }
 
   claim spans.are_whole_and_in_order(result)
 
   spans.find((moment, sensation) => {
-    leader.clears_chance(moment, sensation)
-      and share(leader, moment, sensation).is_clearly_above(share(other, moment, sensation))
+    recipe.clears_chance(moment, sensation)
+      and share(recipe, moment, sensation).is_clearly_above(share(other, moment, sensation))
   })
 }
 

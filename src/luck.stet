@@ -6,8 +6,8 @@ import ./state { Panel }
 import ./terms { Code, SensationCount }
 import ./verdicts { judge, Judgment, RecipeCount }
 
-// `panels` has what would have been saved had each swap been real, `afresh` its contest once it's
-// paired and dealt again, and `judgments` what that would get.
+// **Luck.** `panels` has what would have been saved had each swap been real, `afresh` its contest
+// once it's paired and dealt again, and `judgments` what that would get.
 pub proof fn few_swaps_would_be_different(
   real: Panel,
   recipe: [Code],
@@ -42,5 +42,5 @@ pub proof fn few_swaps_would_be_different(
     dealing.a_swap_could_be_real(panels[swap], real, recipe, control, buttons, swap)
   }
 
-  verdicts.luck_is_rarely_different(original, recipes, afresh, judgments)
+  verdicts.few_swapped_contests_are_different(original, recipes, afresh, judgments)
 }

@@ -40,6 +40,7 @@ spec fn total_apart(ours: [Tasting], theirs: [Tasting]) -> Int {
   range_list(0, min(ours.size, theirs.size)).sum(i => moments_apart(ours[i], theirs[i]))
 }
 
+// This specifies `distance`.
 pub spec fn average_apart(ours: [Tasting], theirs: [Tasting]) -> Int {
   paired = min(ours.size, theirs.size)
   if paired == 0 { 0 } else { total_apart(ours, theirs) * one_moment / paired }
@@ -70,7 +71,7 @@ pub proof fn either_can_come_first(ours: [Tasting], theirs: [Tasting]) {
   prove total_apart(ours, theirs) == total_apart(theirs, ours)
 }
 
-pub proof fn a_swap_keeps_the_distance(ours: [Tasting], theirs: [Tasting]) {
+pub proof fn a_swap_keeps_the_average_apart(ours: [Tasting], theirs: [Tasting]) {
   claim average_apart(swapped(ours, theirs), swapped(theirs, ours)) == average_apart(ours, theirs)
 
   prove total_apart(swapped(ours, theirs), swapped(theirs, ours)) == total_apart(theirs, ours)

@@ -329,13 +329,13 @@ fn stretch_line(
     result,
     stretch.span,
     names,
-    " " + leader_of(contest, stretch, control, recipe) + " lead=" + lead_text(contest, stretch),
+    " " + recipe_ahead(contest, stretch, control, recipe) + " lead=" + lead_text(contest, stretch),
   )
 
-  "{span_line(stretch.span, names)} {leader_of(contest, stretch, control, recipe)} lead={lead_text(contest, stretch)}"
+  "{span_line(stretch.span, names)} {recipe_ahead(contest, stretch, control, recipe)} lead={lead_text(contest, stretch)}"
 }
 
-fn leader_of(contest: Contest, stretch: Stretch, control: Name, recipe: Name) -> Name {
+fn recipe_ahead(contest: Contest, stretch: Stretch, control: Name, recipe: Name) -> Name {
   proved require stretch.is_real(contest)
 
   // **Chance.** All through the stretch, the recipe that's named has more votes than the other, and

@@ -6,8 +6,8 @@ import ./terms { max_sensations, moment_count, MomentIndex, SensationIndex }
 
 part proofs/stretches
 
-// `weight` is the sum of the leads. It doesn't say who's ahead, so it's the same for a contest
-// whose recipe and control are exchanged.
+// `weight` is the sum of the leads. It doesn't say who's ahead, so it's the same in a contest's
+// mirror.
 pub data Stretch { span: Span, weight: Int }
 
 pub spec fn is_in(stretches: [Stretch], moment: Int, sensation: Int) -> Bool {

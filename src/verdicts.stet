@@ -98,45 +98,3 @@ table fewest_tasters(recipes: RecipeCount) -> Int {
   4..=6 => 8
   else  => 9
 }
-
-// **Luck.** `panels` has what each swap would be as the real tastings, and `judgments` what it
-// would get.
-pub proof fn luck_is_rarely_different(
-  real: Contest,
-  recipes: RecipeCount,
-  panels: [Contest],
-  judgments: [Judgment],
-) {
-  require panels.size == real.swap_count() and judgments.size == panels.size
-  require every swap, panel in panels {
-    panel.is_swap_of(real, swap)
-      and judge(panel, recipes) returns _
-      and judgments[swap] == judge(panel, recipes)
-  }
-
-  claim 100 * judgments.count(judgment => judgment.verdict is :different) * recipes
-    < 5 * panels.size
-
-  few_stand_out(real, recipes, panels, judgments)
-}
-
-pub proof fn the_control_could_be_either(one: Contest, other: Contest, recipes: RecipeCount) {
-  require other.is_mirror_of(one)
-
-  claim if judge(one, recipes) returns ours {
-    if judge(other, recipes) returns theirs { ours == theirs }
-  }
-
-  contests.a_mirror_keeps_the_panel(one, other)
-  stretches.an_exchange_keeps_the_stretches(one, other)
-  found = stretches.find(one)
-  prove every i, stretch in found {
-    rivals(one, found[i + 1..], stretch.weight) == rivals(other, found[i + 1..], stretch.weight)
-  } by {
-    stretches.an_exchange_keeps_the_rivals(one, other, found[i + 1..], stretch.weight)
-  }
-
-  prove if stretches.count_rivals(one, found) returns ours {
-    if stretches.count_rivals(other, found) returns theirs { ours == theirs }
-  }
-}

@@ -103,7 +103,7 @@ proof fn first_groups_add_up(
   if count > 0 { first_groups_add_up(cell, weights, after, count - 1, swap) }
 }
 
-pub proof fn a_swap_keeps_the_panel(swapped: Contest, real: Contest, first: Int) {
+pub proof fn a_swap_keeps_tasters_and_threshold(swapped: Contest, real: Contest, first: Int) {
   require swapped.is_swap_of(real, first)
 
   claim swapped.tasters == real.tasters and swapped.threshold == real.threshold
@@ -123,7 +123,7 @@ pub proof fn swaps_combine(
   claim swapped.lead_after(second, moment, sensation)
     == real.lead_after(first ^ second, moment, sensation)
 
-  a_swap_keeps_the_panel(swapped, real, first)
+  a_swap_keeps_tasters_and_threshold(swapped, real, first)
   prove every i in 0..max_groups {
     is_swapped(first ^ second, i) == (is_swapped(first, i) != is_swapped(second, i))
   }
@@ -140,14 +140,14 @@ pub proof fn no_swap_changes_nothing(contest: Contest) {
   claim contest.groups_after(no_swap) == contest.groups
 }
 
-pub proof fn a_mirror_keeps_the_panel(one: Contest, other: Contest) {
+pub proof fn a_mirror_keeps_tasters_and_threshold(one: Contest, other: Contest) {
   require other.is_mirror_of(one)
 
   claim other.tasters == one.tasters and other.threshold == one.threshold
 }
 
-// Exchanging the recipe with the control only changes which is ahead, in every swap.
-pub proof fn an_exchange_mirrors(
+// Naming the other recipe as the control only changes which is ahead, in every swap.
+pub proof fn a_mirror_negates_the_lead(
   one: Contest,
   other: Contest,
   swap: Int,
@@ -158,7 +158,7 @@ pub proof fn an_exchange_mirrors(
 
   claim other.lead_after(swap, moment, sensation) == -one.lead_after(swap, moment, sensation)
 
-  a_mirror_keeps_the_panel(one, other)
+  a_mirror_keeps_tasters_and_threshold(one, other)
   (first, second) = (one.groups_after(swap), other.groups_after(swap))
   prove second.map(group => group.recipe.weight(moment, sensation))
     == first.map(group => group.control.weight(moment, sensation))

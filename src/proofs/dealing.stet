@@ -128,7 +128,7 @@ proof fn members_settle_a_group(
 
 // ## Naming the other recipe as the control
 
-pub proof fn an_exchange_is_a_mirror(
+pub proof fn the_other_control_makes_a_mirror(
   panel: Panel,
   first: [Code],
   second: [Code],
@@ -140,7 +140,7 @@ pub proof fn an_exchange_is_a_mirror(
 
   if contest(panel, first, second, buttons) returns one {
     if contest(panel, second, first, buttons) returns other {
-      an_exchange_keeps_the_order(panel, first, second)
+      a_mirror_keeps_the_order(panel, first, second)
       tasters = dealing_order(panel, first, second)
       prove every i, group in one.groups { other.groups[i] == group.mirrored() } by {
         members_settle_a_group(
@@ -156,7 +156,7 @@ pub proof fn an_exchange_is_a_mirror(
   }
 }
 
-proof fn an_exchange_keeps_the_order(panel: Panel, first: [Code], second: [Code]) {
+proof fn a_mirror_keeps_the_order(panel: Panel, first: [Code], second: [Code]) {
   require dealing_order(panel, first, second) returns _
     and dealing_order(panel, second, first) returns _
 
@@ -165,7 +165,8 @@ proof fn an_exchange_keeps_the_order(panel: Panel, first: [Code], second: [Code]
   counted = tasters_of_both(panel, first, second)
   prove counted == tasters_of_both(panel, second, first)
   prove every taster: Name {
-    distance(panel, first, second, taster) == distance(panel, second, first, taster)
+    saved_average_apart(panel, first, second, taster)
+      == saved_average_apart(panel, second, first, taster)
   } by {
     pairs.either_can_come_first(
       saved_repeats(panel, first, taster),
@@ -177,8 +178,8 @@ proof fn an_exchange_keeps_the_order(panel: Panel, first: [Code], second: [Code]
     dealing_order(panel, first, second),
     dealing_order(panel, second, first),
     counted,
-    taster => distance(panel, first, second, taster),
-    taster => distance(panel, second, first, taster),
+    taster => saved_average_apart(panel, first, second, taster),
+    taster => saved_average_apart(panel, second, first, taster),
   )
 }
 
@@ -278,9 +279,10 @@ proof fn a_swap_keeps_the_order(
   prove every taster: Name {
     times_tasted(swapped, recipe, taster) == times_tasted(real, recipe, taster)
       and times_tasted(swapped, control, taster) == times_tasted(real, control, taster)
-      and distance(swapped, recipe, control, taster) == distance(real, recipe, control, taster)
+      and saved_average_apart(swapped, recipe, control, taster)
+        == saved_average_apart(real, recipe, control, taster)
   } by {
-    pairs.a_swap_keeps_the_distance(
+    pairs.a_swap_keeps_the_average_apart(
       saved_repeats(real, recipe, taster),
       saved_repeats(real, control, taster),
     )
@@ -292,8 +294,8 @@ proof fn a_swap_keeps_the_order(
     dealing_order(swapped, recipe, control),
     dealing_order(real, recipe, control),
     counted,
-    taster => distance(swapped, recipe, control, taster),
-    taster => distance(real, recipe, control, taster),
+    taster => saved_average_apart(swapped, recipe, control, taster),
+    taster => saved_average_apart(real, recipe, control, taster),
   )
 }
 

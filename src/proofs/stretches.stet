@@ -233,7 +233,7 @@ proof fn combining_keeps_a_count(groups: Int, first: Swap, done: Int, f: fn(Int)
   )
 }
 
-// ## Exchanging the recipe with the control
+// ## Naming the other recipe as the control
 
 proof fn a_mirror_has_the_same_runs(one: [Int], other: [Int], start: Int, end: Int) {
   require one.size == other.size and every i, lead in one { other[i] == -lead }
@@ -257,7 +257,7 @@ proof fn a_mirror_has_the_same_weights(one: [Int], other: [Int], weight: Int) {
   }
 }
 
-pub proof fn an_exchange_keeps_the_rivals(
+pub proof fn a_mirror_keeps_the_rivals(
   one: Contest,
   other: Contest,
   aside: [Stretch],
@@ -270,11 +270,11 @@ pub proof fn an_exchange_keeps_the_rivals(
   prove every swap in 0..one.swap_count() {
     is_rival(one, swap, aside, weight) == is_rival(other, swap, aside, weight)
   } by {
-    an_exchange_keeps_a_rival(one, other, swap, aside, weight)
+    a_mirror_keeps_a_rival(one, other, swap, aside, weight)
   }
 }
 
-proof fn an_exchange_keeps_a_rival(
+proof fn a_mirror_keeps_a_rival(
   one: Contest,
   other: Contest,
   swap: Int,
@@ -292,7 +292,7 @@ proof fn an_exchange_keeps_a_rival(
     prove every moment in 0..moment_count {
       other.lead_after(swap, moment, sensation) == -one.lead_after(swap, moment, sensation)
     } by {
-      contests.an_exchange_mirrors(one, other, swap, moment, sensation)
+      contests.a_mirror_negates_the_lead(one, other, swap, moment, sensation)
     }
 
     a_mirror_has_the_same_weights(
@@ -303,7 +303,7 @@ proof fn an_exchange_keeps_a_rival(
   }
 }
 
-pub proof fn an_exchange_keeps_the_stretches(one: Contest, other: Contest) {
+pub proof fn a_mirror_keeps_the_stretches(one: Contest, other: Contest) {
   require other.is_mirror_of(one)
 
   claim find(one) == find(other)
@@ -311,20 +311,20 @@ pub proof fn an_exchange_keeps_the_stretches(one: Contest, other: Contest) {
   (ours, theirs) = (find(one), find(other))
   prove every stretch in ours { theirs.has(stretch) } by {
     // It's real in the other contest too, so it's found there.
-    an_exchange_keeps_one(one, other, stretch)
+    a_mirror_keeps_a_stretch(one, other, stretch)
     a_real_stretch_is_found(other, theirs, stretch)
   }
 
   prove every stretch in theirs { ours.has(stretch) } by {
     // The same goes the other way.
-    an_exchange_keeps_one(one, other, stretch)
+    a_mirror_keeps_a_stretch(one, other, stretch)
     a_real_stretch_is_found(one, ours, stretch)
   }
 
   same_members_sorted(ours, theirs, (a, b) => a.order() < b.order())
 }
 
-proof fn an_exchange_keeps_one(one: Contest, other: Contest, stretch: Stretch) {
+proof fn a_mirror_keeps_a_stretch(one: Contest, other: Contest, stretch: Stretch) {
   require other.is_mirror_of(one)
 
   claim stretch.is_real(one) == stretch.is_real(other)
@@ -333,7 +333,7 @@ proof fn an_exchange_keeps_one(one: Contest, other: Contest, stretch: Stretch) {
   prove every moment in 0..moment_count {
     other.lead_after(no_swap, moment, sensation) == -one.lead_after(no_swap, moment, sensation)
   } by {
-    contests.an_exchange_mirrors(one, other, no_swap, moment, sensation)
+    contests.a_mirror_negates_the_lead(one, other, no_swap, moment, sensation)
   }
 
   (ours, theirs) = (leads(one, no_swap, [], sensation), leads(other, no_swap, [], sensation))

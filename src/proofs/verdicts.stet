@@ -1,5 +1,7 @@
 part of verdicts
 
+// ## Which stretches are listed
+
 proof fn the_heaviest_pass(
   contest: Contest,
   found: [Stretch],
@@ -17,6 +19,29 @@ proof fn the_heaviest_pass(
 
   claim every i in 0..found.size { are_rare_from(i, contest, found, recipes) == (i >= first) }
   claim first == found.size or is_rare(contest, [], found[found.size - 1].weight, recipes)
+}
+
+// ## Swaps as the real tastings
+
+// This is one step of the rule about luck, in src/luck.stet. `swapped` has the contest that each
+// swap stands for, and `judgments` what it would get.
+pub proof fn few_swapped_contests_are_different(
+  real: Contest,
+  recipes: RecipeCount,
+  swapped: [Contest],
+  judgments: [Judgment],
+) {
+  require swapped.size == real.swap_count() and judgments.size == swapped.size
+  require every swap, contest in swapped {
+    contest.is_swap_of(real, swap)
+      and judge(contest, recipes) returns _
+      and judgments[swap] == judge(contest, recipes)
+  }
+
+  claim 100 * judgments.count(judgment => judgment.verdict is :different) * recipes
+    < 5 * swapped.size
+
+  few_stand_out(real, recipes, swapped, judgments)
 }
 
 // A verdict of `different` has a stretch that's rare before anything is set aside.
@@ -39,25 +64,25 @@ spec fn all_stand_out(real: Contest, recipes: Int, judgments: [Judgment]) -> Boo
 proof fn few_stand_out(
   real: Contest,
   recipes: RecipeCount,
-  panels: [Contest],
+  swapped: [Contest],
   judgments: [Judgment],
 ) {
-  require panels.size == real.swap_count() and judgments.size == panels.size
-  require every swap, panel in panels {
-    panel.is_swap_of(real, swap) and judgments[swap].stands_out(panel, recipes)
+  require swapped.size == real.swap_count() and judgments.size == swapped.size
+  require every swap, contest in swapped {
+    contest.is_swap_of(real, swap) and judgments[swap].stands_out(contest, recipes)
   }
 
   claim 100 * judgments.count(judgment => judgment.verdict is :different) * recipes
-    < 5 * panels.size
+    < 5 * swapped.size
 
   prove every swap, judgment in judgments {
     every stretch in judgment.listed {
-      rivals(panels[swap], [], stretch.weight) == rivals(real, [], stretch.weight)
-        and is_rival(panels[swap], no_swap, [], stretch.weight)
+      rivals(swapped[swap], [], stretch.weight) == rivals(real, [], stretch.weight)
+        and is_rival(swapped[swap], no_swap, [], stretch.weight)
           == is_rival(real, swap, [], stretch.weight)
     }
   } by {
-    stretches.a_swap_keeps_the_rivals(panels[swap], real, Swap(swap), [], stretch.weight)
+    stretches.a_swap_keeps_the_rivals(swapped[swap], real, Swap(swap), [], stretch.weight)
   }
 
   prove all_stand_out(real, recipes, judgments)
@@ -95,4 +120,27 @@ proof fn all_rival_the_lightest(
   lightest = if next is some(stretch) { min(weight, stretch.weight) } else { weight }
 
   all_rival_the_lightest(real, recipes, judgments, done + 1, lightest)
+}
+
+// ## Naming the other recipe as the control
+
+pub proof fn the_control_could_be_either(one: Contest, other: Contest, recipes: RecipeCount) {
+  require other.is_mirror_of(one)
+
+  claim if judge(one, recipes) returns ours {
+    if judge(other, recipes) returns theirs { ours == theirs }
+  }
+
+  contests.a_mirror_keeps_tasters_and_threshold(one, other)
+  stretches.a_mirror_keeps_the_stretches(one, other)
+  found = stretches.find(one)
+  prove every i, stretch in found {
+    rivals(one, found[i + 1..], stretch.weight) == rivals(other, found[i + 1..], stretch.weight)
+  } by {
+    stretches.a_mirror_keeps_the_rivals(one, other, found[i + 1..], stretch.weight)
+  }
+
+  prove if stretches.count_rivals(one, found) returns ours {
+    if stretches.count_rivals(other, found) returns theirs { ours == theirs }
+  }
 }
