@@ -113,6 +113,9 @@ fn group_of(panel: Panel, members: [Name], recipe: [Code], control: [Code]) -> G
 }
 
 // ## The terms that the claims use
+//
+// These say 12, as README.md does, and not `max_groups`. That's on purpose, so that a slip in the
+// code's constant fails a proof.
 
 pub spec fn are_dealt(
   groups: [Group],

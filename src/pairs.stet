@@ -1,7 +1,7 @@
 // One taster's tastings of two recipes are paired first with first, and second with second, until
 // one recipe's run out.
 import ./tastings { Tasting }
-import ./terms { max_repeats, moment_count }
+import ./terms { average_scale, max_repeats, moment_count }
 
 // A recipe's tastings once those of every pair are exchanged. Its unpaired ones stay.
 pub spec fn swapped(own: [Tasting], other: [Tasting]) -> [Tasting] {
@@ -19,9 +19,6 @@ pub fn exchange(edit ours: List<Tasting>, edit theirs: List<Tasting>) {
 
   for i in 0..min(ours.size, theirs.size) { swap(edit ours[i], edit theirs[i]) }
 }
-
-// Every number up to max_repeats divides this, so an average in these units isn't rounded.
-const one_moment = 720_720
 
 // At how many moments the two have different sensations.
 fn moments_apart(one: Tasting, other: Tasting) -> Int {
@@ -43,22 +40,22 @@ spec fn total_apart(ours: [Tasting], theirs: [Tasting]) -> Int {
 // This specifies `distance`.
 pub spec fn average_apart(ours: [Tasting], theirs: [Tasting]) -> Int {
   paired = min(ours.size, theirs.size)
-  if paired == 0 { 0 } else { total_apart(ours, theirs) * one_moment / paired }
+  if paired == 0 { 0 } else { total_apart(ours, theirs) * average_scale / paired }
 }
 
-// Returns the average number of moments at which a pair differs, in units of `one_moment`.
+// Returns the average number of moments at which a pair differs, multiplied by `average_scale`.
 pub fn distance(ours: [Tasting], theirs: [Tasting]) -> Int {
   require 1 <= min(ours.size, theirs.size) <= max_repeats
 
   claim result == average_apart(ours, theirs)
-  claim result * min(ours.size, theirs.size) == total_apart(ours, theirs) * one_moment
+  claim result * min(ours.size, theirs.size) == total_apart(ours, theirs) * average_scale
 
   paired = min(ours.size, theirs.size)
   var total = 0
   for i in 0..paired { total += moments_apart(ours[i], theirs[i]) }
 
-  prove one_moment / paired * paired == one_moment
-  total * (one_moment / paired)
+  prove average_scale / paired * paired == average_scale
+  total * (average_scale / paired)
 }
 
 pub proof fn either_can_come_first(ours: [Tasting], theirs: [Tasting]) {

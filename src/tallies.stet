@@ -4,12 +4,12 @@ import ./gathering { repeats_of, saved_repeats }
 import ./state { Panel }
 import ./tastings { Tasting }
 import ./terms {
-  Code, Name, max_repeats, max_sensations, max_tasters, moment_count, MomentIndex, SensationIndex,
-  TasterCount,
+  average_scale, Code, Name, max_repeats, max_sensations, max_tasters, moment_count, MomentIndex,
+  SensationIndex, TasterCount,
 }
 
-// The weight of one vote. Every number up to max_repeats divides it, so nothing is rounded.
-pub const one_vote = 720_720
+// The weight of one vote, which splits exactly among a taster's repeats.
+pub const one_vote = average_scale
 
 // The votes at one moment, with a weight for each sensation.
 pub type Votes { pub readonly tasters: TasterCount, pub readonly weights: List<Int> }

@@ -9,6 +9,10 @@ pub const max_presses = 1_000  // In one tasting.
 // How often a taster can taste one recipe. Each time is a sample with a code of its own.
 pub const max_repeats = 16
 
+// Every number up to max_repeats divides this. So an average over a taster's repeats is a whole
+// number once it's multiplied by this, and nothing has to be rounded.
+pub const average_scale = 720_720
+
 // Every tasting is stretched to this many moments, so each is one percent of the mouthful.
 pub const moment_count = 100
 

@@ -2,9 +2,8 @@
 import ./gathering { has_tasted, repeats_of, saved_repeats, times_tasted }
 import ./rounding { rounded }
 import ./state { Panel }
-import ./tallies { one_vote }
 import ./tastings { Tasting }
-import ./terms { Code, Elapsed, max_repeats, Name }
+import ./terms { average_scale, Code, Elapsed, max_repeats, Name }
 
 part proofs/timings
 
@@ -54,15 +53,15 @@ spec fn hundredths(ms: Int, divisor: Int) -> Int {
   if divisor > 0 { (ms + 5 * divisor) / (10 * divisor) } else { 0 }
 }
 
-// A taster's average, multiplied by one_vote.
+// A taster's average, multiplied by average_scale.
 spec fn scaled_average(lengths: Lengths) -> Int {
-  claim result * lengths.size == lengths.sum() * one_vote
+  claim result * lengths.size == lengths.sum() * average_scale
 
-  lengths.sum() * one_vote / lengths.size
+  lengths.sum() * average_scale / lengths.size
 }
 
 spec fn average_of(by_taster: [Lengths]) -> Int {
-  hundredths(by_taster.sum(lengths => scaled_average(lengths)), by_taster.size * one_vote)
+  hundredths(by_taster.sum(lengths => scaled_average(lengths)), by_taster.size * average_scale)
 }
 
 pub fn figures(by_taster: [Lengths]) -> Figures {
@@ -91,15 +90,15 @@ pub fn figures(by_taster: [Lengths]) -> Figures {
   total = by_taster.sum(lengths => own_average(lengths))
   proof average_is_between(by_taster, shortest, longest)
   Figures {
-    average: rounded(total, by_taster.size * one_vote * ms_per_hundredth),
+    average: rounded(total, by_taster.size * average_scale * ms_per_hundredth),
     shortest: rounded(shortest, ms_per_hundredth),
     longest: rounded(longest, ms_per_hundredth),
   }
 }
 
-// It's multiplied by one_vote, so that nothing is rounded.
+// It's multiplied by average_scale, so that nothing is rounded.
 fn own_average(lengths: Lengths) -> Int {
   claim result == scaled_average(lengths)
 
-  lengths.sum() * (one_vote / lengths.size)
+  lengths.sum() * (average_scale / lengths.size)
 }

@@ -185,7 +185,8 @@ proof fn a_mirror_keeps_the_order(panel: Panel, first: [Code], second: [Code]) {
 
 // ## Swaps as the real tastings
 
-// Whether `swapped` has what would have been saved, had that swap been the real tastings.
+// Whether `swapped` has what would have been saved, had that swap been the real tastings. Like
+// `hand`, it says 12 so that it doesn't depend on the code's `max_groups`.
 pub spec fn is_swap_of(
   swapped: Panel,
   real: Panel,

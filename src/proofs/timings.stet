@@ -10,7 +10,9 @@ proof fn average_is_between(by_taster: [Lengths], low: Int, high: Int) {
 
   claim hundredths(low, 1) <= average_of(by_taster) <= hundredths(high, 1)
 
-  prove every lengths in by_taster { low * one_vote <= scaled_average(lengths) <= high * one_vote }
+  prove every lengths in by_taster {
+    low * average_scale <= scaled_average(lengths) <= high * average_scale
+  }
 }
 
 // ## Tasting again
@@ -48,7 +50,7 @@ proof fn sums_move<T: Exact>(before: [T], after: [T], f: fn(T) -> Int, step: Int
 proof fn steady_average(lengths: Lengths, average: Int) {
   require lengths.sum() == average * lengths.size
 
-  claim scaled_average(lengths) == average * one_vote
+  claim scaled_average(lengths) == average * average_scale
 }
 
 // ## A later start
@@ -150,15 +152,15 @@ proof fn average_moves(earlier: [Lengths], later: [Lengths], seconds: Size) {
   claim average_of(later) == average_of(earlier) + 100 * seconds
 
   prove every i, lengths in earlier {
-    scaled_average(later[i]) == scaled_average(lengths) + 1_000 * seconds * one_vote
+    scaled_average(later[i]) == scaled_average(lengths) + 1_000 * seconds * average_scale
   } by {
     own_average_moves(lengths, later[i], 1_000 * seconds)
   }
 
-  sums_move(earlier, later, lengths => scaled_average(lengths), 1_000 * seconds * one_vote)
+  sums_move(earlier, later, lengths => scaled_average(lengths), 1_000 * seconds * average_scale)
   rounding_keeps_seconds(
     earlier.sum(lengths => scaled_average(lengths)),
-    earlier.size * one_vote,
+    earlier.size * average_scale,
     seconds,
   )
 }
@@ -166,7 +168,7 @@ proof fn average_moves(earlier: [Lengths], later: [Lengths], seconds: Size) {
 proof fn own_average_moves(earlier: Lengths, later: Lengths, ms: Int) {
   require later.size == earlier.size and every i, length in earlier { later[i] == length + ms }
 
-  claim scaled_average(later) == scaled_average(earlier) + ms * one_vote
+  claim scaled_average(later) == scaled_average(earlier) + ms * average_scale
 }
 
 proof fn rounding_keeps_seconds(ms: Int, divisor: Int, seconds: Size) {
