@@ -21,16 +21,24 @@ pub spec fn is_unlikely(tasters: Int, buttons: Int, agreeing: Int) -> Bool {
   odds_against_chance * ways(tasters, buttons, agreeing) < ways(tasters, buttons, 0)
 }
 
-// Returns the fewest tasters whose agreement beats chance. If the panel is too small for any
-// agreement to do that, it's one more than there are.
-pub fn threshold(tasters: TasterCount, buttons: SensationCount) -> Int {
-  claim 1 <= result <= tasters + 1
-  claim result > tasters or is_unlikely(tasters, buttons, result)
-  claim every fewer in 0..result { not is_unlikely(tasters, buttons, fewer) }
+// `votes` is the fewest of these tasters whose agreement beats chance. If the panel is too small
+// for any agreement to do that, it's one more than there are.
+pub type Threshold {
+  pub readonly tasters: TasterCount,
+  pub readonly buttons: SensationCount,
+  pub readonly votes: Int,
+}
+  claim 1 <= @votes <= @tasters + 1
+  claim @votes > @tasters or is_unlikely(@tasters, @buttons, @votes)
+  claim every fewer in 0..@votes { not is_unlikely(@tasters, @buttons, fewer) }
+
+pub fn Threshold.new(tasters: TasterCount, buttons: SensationCount) -> Threshold {
+  claim result.tasters == tasters and result.buttons == buttons
 
   counts = count_ways(tasters, buttons)
   odds = Nat.from_u64(odds_against_chance)
-  counts.find_where(count => count.mul(odds).compare(counts[0]) < 0) else tasters + 1
+  votes = counts.find_where(count => count.mul(odds).compare(counts[0]) < 0) else tasters + 1
+  Threshold { tasters, buttons, votes }
 }
 
 // Returns `ways` for each number of agreeing tasters, from none to all.

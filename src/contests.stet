@@ -3,7 +3,7 @@
 //
 // A *swap* exchanges the two tastings of each pair, for some of the groups. A *mirror* changes no
 // tasting, and only names the other recipe as the control.
-import ./chance { is_unlikely }
+import ./chance { Threshold }
 import ./tallies { one_vote, Tally }
 import ./terms {
   max_sensations, max_tasters, moment_count, MomentIndex, SensationCount, SensationIndex,
@@ -115,15 +115,12 @@ fn cells_at(groups: [Group], moment: MomentIndex, sensation: SensationIndex) -> 
 pub type Contest {
   pub readonly groups: List<Group>,
   pub readonly tasters: TasterCount,
-  pub readonly buttons: SensationCount,
-  pub readonly threshold: Int,
+  pub readonly threshold: Threshold,
   cells: List<List<(Cell, Cell)>>,  // By sensation, and then moment.
 }
   claim @groups.size <= max_groups and every group in @groups { group.is_even() }
   claim @tasters == @groups.sum(group => group.recipe.tasters)
-  claim 1 <= @threshold <= @tasters + 1
-  claim @threshold > @tasters or is_unlikely(@tasters, @buttons, @threshold)
-  claim every fewer in 0..@threshold { not is_unlikely(@tasters, @buttons, fewer) }
+  claim @threshold.tasters == @tasters
   claim @cells.size == max_sensations and every sensation in 0..max_sensations {
     @cells[sensation].size == moment_count and every moment in 0..moment_count {
       are_made_from(@cells[sensation][moment], @groups, moment, sensation)
@@ -133,14 +130,14 @@ pub type Contest {
 pub fn Contest.new(take groups: List<Group>, buttons: SensationCount) -> Contest {
   require groups.size <= max_groups and groups.all(group => group.is_even())
 
-  claim result.groups == old groups and result.buttons == buttons
+  claim result.groups == old groups and result.threshold.buttons == buttons
 
   tasters = TasterCount(groups.sum(group => group.recipe.tasters))
   cells = List.filled_by(
     max_sensations,
     sensation => List.filled_by(moment_count, moment => cells_at(groups, moment, sensation)),
   )
-  Contest { groups, tasters, buttons, threshold: chance.threshold(tasters, buttons), cells }
+  Contest { groups, tasters, threshold: Threshold(tasters, buttons), cells }
 }
 
 pub fn Contest.swap_count(self) -> Int { 1 << @groups.size }
@@ -154,7 +151,7 @@ pub spec fn Contest.groups_after(self, swap: Int) -> [Group] {
 
 pub spec fn Contest.is_ahead(self, ours: Int, theirs: Int) -> Bool {
   lead = ours - theirs
-  lead > 0 and lead * lead >= @tasters * one_vote * one_vote and ours >= @threshold * one_vote
+  lead > 0 and lead * lead >= @tasters * one_vote * one_vote and ours >= @threshold.votes * one_vote
 }
 
 pub spec fn Contest.lead_after(
@@ -171,13 +168,14 @@ pub spec fn Contest.lead_after(
 // Whether this is what the other contest would be, had that swap been its real tastings.
 pub spec fn Contest.is_swap_of(self, other: Contest, swap: Int) -> Bool {
   0 <= swap < other.swap_count()
-    and @buttons == other.buttons
+    and @threshold.buttons == other.threshold.buttons
     and @groups == other.groups_after(swap)
 }
 
 // Whether this is the other contest, with its recipe named as the control.
 pub spec fn Contest.is_mirror_of(self, other: Contest) -> Bool {
-  @buttons == other.buttons and @groups == other.groups.map(group => group.mirrored())
+  @threshold.buttons == other.threshold.buttons
+    and @groups == other.groups.map(group => group.mirrored())
 }
 
 // Returns the lead of whichever is ahead after the swap, which is negative if that's the control.
@@ -187,7 +185,7 @@ pub fn Contest.lead(self, swap: Swap, moment: MomentIndex, sensation: SensationI
 
   proof cells_have_the_votes(self, swap, moment, sensation)
   (recipe, control) = @cells[sensation][moment]
-  needed = @threshold * one_vote
+  needed = @threshold.votes * one_vote
   if max(recipe.most, control.most) < needed { return 0 }  // This is only for speed.
 
   (ours, theirs) = (recipe.votes_after(swap), control.votes_after(swap))

@@ -24,7 +24,7 @@ test "a recipe is ahead once its lead squared reaches the number of tasters" {
 test "a recipe is only ahead if its own votes reach the threshold" {
   (changing, lead) = each((9, 9 * one_vote), (8, 0))
   contest = steady_contest([(changing, 0, 1), (1, 2, 0), (19 - changing, 2, 2)], 4)
-  expect contest.threshold == 9
+  expect contest.threshold.votes == 9
   expect contest.lead(no_swap, 0, 0) == max(lead - one_vote, 0)
   expect contest.lead(no_swap, 0, 1) == -lead
 }

@@ -16,7 +16,7 @@ part proofs/dealing
 pub fn contest(panel: Panel, recipe: [Code], control: [Code], buttons: SensationCount) -> Contest {
   spec counted = tasters_of_both(panel, recipe, control)
 
-  claim result.buttons == buttons
+  claim result.threshold.buttons == buttons
     and are_dealt(result.groups, panel, dealing_order(panel, recipe, control), recipe, control)
 
   // **No extra weight.** However they're dealt, each taster counts once, and has one vote in each

@@ -18,7 +18,7 @@ test "a contest deals just those who tasted both recipes, those who differ first
 
   save_session(edit state, "gum", [("100", "std"), ("200", "new")], tasters.reversed(), tastings)
   found = contest(state.panel("gum"), ["200"], ["100"], 2)
-  expect found.tasters == 25 and found.threshold == 18
+  expect found.tasters == 25 and found.threshold.votes == 18
   expect found.groups.map(group => group.control.tasters) == [3, 2, 2, 2, 2, 2, 2, 2, 2, 2, 2, 2]
   expect found.groups[..3].all(group => group.recipe.weight(0, 1) == one_vote)
   expect found.groups[3..].all(group => group.recipe.weight(0, 1) == 0)

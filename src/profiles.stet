@@ -1,23 +1,16 @@
 // What the panel found in one recipe: the sensations that clear chance at each moment, and the
 // sequence of those that dominate.
-import ./chance { is_unlikely }
+import ./chance { is_unlikely, Threshold }
 import ./spans { Span }
 import ./tallies { one_vote, Tally }
 import ./terms { max_sensations, moment_count, MomentIndex, SensationCount, SensationIndex }
 
-// `threshold` is the number of votes that a sensation needs.
-pub type Profile {
-  pub readonly tally: Tally,
-  pub readonly buttons: SensationCount,
-  pub readonly threshold: Int,
-}
-  claim 1 <= @threshold <= @tally.tasters + 1
-  claim @threshold > @tally.tasters or is_unlikely(@tally.tasters, @buttons, @threshold)
-  claim every fewer in 0..@threshold { not is_unlikely(@tally.tasters, @buttons, fewer) }
+pub type Profile { pub readonly tally: Tally, pub readonly threshold: Threshold }
+  claim @threshold.tasters == @tally.tasters
 
 pub fn Profile.new(take tally: Tally, buttons: SensationCount) -> Profile {
-  threshold = chance.threshold(tally.tasters, buttons)
-  Profile { tally, buttons, threshold }
+  threshold = Threshold(tally.tasters, buttons)
+  Profile { tally, threshold }
 }
 
 pub fn Profile.weight(self, moment: MomentIndex, sensation: SensationIndex) -> Int {
@@ -28,10 +21,10 @@ pub fn Profile.clears_chance(self, moment: MomentIndex, sensation: SensationInde
   // **Chance.** It has as many whole votes as random pressing would give it under 5% of the time.
   claim result == any agreeing in 0..=@tally.tasters {
     agreeing * one_vote <= @weight(moment, sensation)
-      and is_unlikely(@tally.tasters, @buttons, agreeing)
+      and is_unlikely(@tally.tasters, @threshold.buttons, agreeing)
   }
 
-  @weight(moment, sensation) >= @threshold * one_vote
+  @weight(moment, sensation) >= @threshold.votes * one_vote
 }
 
 // Returns the sensations that clear chance at this moment, strongest first.

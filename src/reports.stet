@@ -65,7 +65,7 @@ fn profile_of(panel: Panel, plan: Session, recipe: Name) -> Profile {
   }
 
   // Chance is one in however many sensations the session offered, whether or not they were pressed.
-  claim if succeeds { result.buttons == plan.sensations.size }
+  claim if succeeds { result.threshold.buttons == plan.sensations.size }
 
   codes = known_codes(plan, recipe)
   Profile(tallies.gather(panel, panel.tasters(), codes), plan.sensations.size)
@@ -74,16 +74,16 @@ fn profile_of(panel: Panel, plan: Session, recipe: Name) -> Profile {
 // How many tasters each recipe had, and how many votes a sensation needed.
 fn profile_counts(profiles: [Profile]) -> Text {
   claim if profiles is [only] {
-    result == " tasters={only.tally.tasters} threshold={only.threshold}"
+    result == " tasters={only.tally.tasters} threshold={only.threshold.votes}"
   }
 
   claim if profiles is [first, second] {
     result
-      == " tasters={first.tally.tasters},{second.tally.tasters} threshold={first.threshold},{second.threshold}"
+      == " tasters={first.tally.tasters},{second.tally.tasters} threshold={first.threshold.votes},{second.threshold.votes}"
   }
 
   tasters = profiles.map(profile => "{profile.tally.tasters}").join(",")
-  thresholds = profiles.map(profile => "{profile.threshold}").join(",")
+  thresholds = profiles.map(profile => "{profile.threshold.votes}").join(",")
   " tasters={tasters} threshold={thresholds}"
 }
 
@@ -312,7 +312,7 @@ fn contest_of(panel: Panel, plan: Session, control: Name, recipe: Name) -> Conte
 
 fn verdict_line(contest: Contest, judgment: Judgment, recipe: Name) -> Text {
   p = rounded(10_000 * judgment.p_swaps, contest.swap_count())
-  counted = "tasters={contest.tasters} threshold={contest.threshold}"
+  counted = "tasters={contest.tasters} threshold={contest.threshold.votes}"
   "{recipe} {judgment.verdict.name} {counted} p={with_places(p, 4)}"
 }
 
@@ -344,7 +344,7 @@ fn recipe_ahead(contest: Contest, stretch: Stretch, control: Name, recipe: Name)
     (ours, theirs) = contests.votes(contest.groups, moment, stretch.span.sensation)
     result == (if ours > theirs { recipe } else { control })
       and ours != theirs
-      and max(ours, theirs) >= contest.threshold * one_vote
+      and max(ours, theirs) >= contest.threshold.votes * one_vote
   }
 
   proof stretches.one_recipe_is_ahead(contest, stretch)
