@@ -44,12 +44,14 @@ pub fn Group.is_even(self) -> Bool {
     and @recipe.tasters == @swapped_control.tasters
 }
 
-// The recipe's votes, and the control's.
-pub spec fn votes(groups: [Group], moment: MomentIndex, sensation: SensationIndex) -> (Int, Int) {
-  (
-    groups.sum(group => group.recipe.weight(moment, sensation)),
-    groups.sum(group => group.control.weight(moment, sensation)),
-  )
+// One sensation's votes at one moment, in each of the two recipes.
+pub spec data Totals { recipe: Int, control: Int }
+
+pub spec fn votes(groups: [Group], moment: MomentIndex, sensation: SensationIndex) -> Totals {
+  Totals {
+    recipe: groups.sum(group => group.recipe.weight(moment, sensation)),
+    control: groups.sum(group => group.control.weight(moment, sensation)),
+  }
 }
 
 // A set of groups, with a bit for each.
@@ -66,17 +68,19 @@ type Gain = Int where -max_tasters * one_vote <= it <= max_tasters * one_vote
 // votes, and no swap takes them above `most`.
 data Cell { votes: Int, gains: [Gain; max_groups], most: Int }
 
-// `weights` has each group's votes, as they are and as a swap leaves them.
-fn Cell.new(weights: [(Int, Int)]) -> Cell {
+// One group's votes in a cell, as they are and as a swap leaves them.
+data GroupWeight { real: Int, swapped: Int }
+
+fn Cell.new(weights: [GroupWeight]) -> Cell {
   require weights.size <= max_groups
 
   claim result.is_made_from(weights)
 
   var cell = Cell { votes: 0, gains: [0; max_groups], most: 0 }
-  for i, (real, swapped) in weights {
-    cell.votes += real
-    cell.gains[i] = swapped - real
-    cell.most += max(real, swapped)
+  for i, weight in weights {
+    cell.votes += weight.real
+    cell.gains[i] = weight.swapped - weight.real
+    cell.most += max(weight.real, weight.swapped)
   }
 
   cell
@@ -91,32 +95,31 @@ fn Cell.votes_after(self, swap: Swap) -> Int {
   @votes + gain
 }
 
-// The recipe's cell, and the control's.
-fn cells_at(groups: [Group], moment: MomentIndex, sensation: SensationIndex) -> (Cell, Cell) {
+data Cells { recipe: Cell, control: Cell }
+
+fn cells_at(groups: [Group], moment: MomentIndex, sensation: SensationIndex) -> Cells {
   require groups.size <= max_groups
 
   claim are_made_from(result, groups, moment, sensation)
 
-  ours = groups.map(
-    group => (
-      group.recipe.weight(moment, sensation),
-      group.swapped_recipe.weight(moment, sensation),
-    )
-  )
-  theirs = groups.map(
-    group => (
-      group.control.weight(moment, sensation),
-      group.swapped_control.weight(moment, sensation),
-    )
-  )
-  (Cell(ours), Cell(theirs))
+  ours = groups.map(group => GroupWeight {
+    real: group.recipe.weight(moment, sensation),
+    swapped: group.swapped_recipe.weight(moment, sensation),
+  })
+
+  theirs = groups.map(group => GroupWeight {
+    real: group.control.weight(moment, sensation),
+    swapped: group.swapped_control.weight(moment, sensation),
+  })
+
+  Cells { recipe: Cell(ours), control: Cell(theirs) }
 }
 
 pub type Contest {
   pub readonly groups: List<Group>,
   pub readonly tasters: TasterCount,
   pub readonly threshold: Threshold,
-  cells: List<List<(Cell, Cell)>>,  // By sensation, and then moment.
+  cells: List<List<Cells>>,  // By sensation, and then moment.
 }
   claim @groups.size <= max_groups and every group in @groups { group.is_even() }
   claim @tasters == @groups.sum(group => group.recipe.tasters)
@@ -161,7 +164,7 @@ pub spec fn Contest.lead_after(
   sensation: SensationIndex,
 ) -> Int {
   opaque
-  (ours, theirs) = votes(@groups_after(swap), moment, sensation)
+  Totals { recipe: ours, control: theirs } = votes(@groups_after(swap), moment, sensation)
   if @is_ahead(ours, theirs) or @is_ahead(theirs, ours) { ours - theirs } else { 0 }
 }
 
@@ -184,7 +187,7 @@ pub fn Contest.lead(self, swap: Swap, moment: MomentIndex, sensation: SensationI
   claim result == @lead_after(swap, moment, sensation)
 
   proof cells_have_the_votes(self, swap, moment, sensation)
-  (recipe, control) = @cells[sensation][moment]
+  Cells { recipe, control } = @cells[sensation][moment]
   needed = @threshold.votes * one_vote
   if max(recipe.most, control.most) < needed { return 0 }  // This is only for speed.
 

@@ -1,6 +1,6 @@
 // Deals the tasters who tasted both recipes into a contest's groups, by rules 1, 4 and 5 under
 // "Verdicts" in README.md.
-import ./contests { Contest, Group, max_groups }
+import ./contests { Contest, Group, max_groups, Totals }
 import ./gathering { has_tasted, repeats_of, saved_repeats, times_tasted }
 import ./pairs
 import ./state { Panel }
@@ -24,11 +24,14 @@ pub fn contest(panel: Panel, recipe: [Code], control: [Code], buttons: Sensation
   claim result.tasters == counted.size
   claim every moment in 0..moment_count {
     every sensation in 0..max_sensations {
-      contests.votes(result.groups, moment, sensation)
-        == (
-          counted.sum(taster => vote(saved_repeats(panel, recipe, taster), moment, sensation)),
-          counted.sum(taster => vote(saved_repeats(panel, control, taster), moment, sensation)),
-        )
+      contests.votes(result.groups, moment, sensation) == Totals {
+        recipe: counted.sum(
+          taster => vote(saved_repeats(panel, recipe, taster), moment, sensation)
+        ),
+        control: counted.sum(
+          taster => vote(saved_repeats(panel, control, taster), moment, sensation)
+        ),
+      }
     }
   }
 
@@ -41,11 +44,14 @@ pub fn contest(panel: Panel, recipe: [Code], control: [Code], buttons: Sensation
   proof tasters_add_up(groups, panel, tasters, recipe, control)
   prove every moment in 0..moment_count {
     every sensation in 0..max_sensations {
-      contests.votes(groups, moment, sensation)
-        == (
-          tasters.sum(taster => vote(saved_repeats(panel, recipe, taster), moment, sensation)),
-          tasters.sum(taster => vote(saved_repeats(panel, control, taster), moment, sensation)),
-        )
+      contests.votes(groups, moment, sensation) == Totals {
+        recipe: tasters.sum(
+          taster => vote(saved_repeats(panel, recipe, taster), moment, sensation)
+        ),
+        control: tasters.sum(
+          taster => vote(saved_repeats(panel, control, taster), moment, sensation)
+        ),
+      }
     }
   } by {
     votes_add_up(groups, panel, tasters, recipe, control, moment, sensation)

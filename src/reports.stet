@@ -1,6 +1,6 @@
 // The results of a closed session, as the leader reads them. Each report has a section, whose first
 // function makes the reply.
-import ./contests { Contest, no_swap }
+import ./contests { Contest, no_swap, Totals }
 import ./dealing
 import ./differences { leads }
 import ./profiles { Profile }
@@ -341,7 +341,8 @@ fn recipe_ahead(contest: Contest, stretch: Stretch, control: Name, recipe: Name)
   // **Chance.** All through the stretch, the recipe that's named has more votes than the other, and
   // enough to clear chance.
   claim every moment in stretch.span.start..stretch.span.end {
-    (ours, theirs) = contests.votes(contest.groups, moment, stretch.span.sensation)
+    Totals { recipe: ours, control: theirs } =
+      contests.votes(contest.groups, moment, stretch.span.sensation)
     result == (if ours > theirs { recipe } else { control })
       and ours != theirs
       and max(ours, theirs) >= contest.threshold.votes * one_vote

@@ -1,5 +1,5 @@
 // The stretches in which a recipe or the control is ahead, and how many swaps can match each one.
-import ./contests { Contest, no_swap, Swap }
+import ./contests { Contest, no_swap, Swap, Totals }
 import ./runs { has_stretch, is_run, Runs }
 import ./spans { Span }
 import ./terms { max_sensations, moment_count, MomentIndex, SensationIndex }

@@ -1,10 +1,10 @@
 part of contests
 
-spec fn Cell.is_made_from(self, weights: [(Int, Int)]) -> Bool {
-  @votes == weights.sum(each => each.0)
-    and @most == weights.sum(each => max(each.0, each.1))
+spec fn Cell.is_made_from(self, weights: [GroupWeight]) -> Bool {
+  @votes == weights.sum(each => each.real)
+    and @most == weights.sum(each => max(each.real, each.swapped))
     and every i in 0..max_groups {
-      @gains[i] == if i < weights.size { weights[i].1 - weights[i].0 } else { 0 }
+      @gains[i] == if i < weights.size { weights[i].swapped - weights[i].real } else { 0 }
     }
 }
 
@@ -12,36 +12,32 @@ spec fn recipe_weights(
   groups: [Group],
   moment: MomentIndex,
   sensation: SensationIndex,
-) -> [(Int, Int)] {
-  groups.map(
-    group => (
-      group.recipe.weight(moment, sensation),
-      group.swapped_recipe.weight(moment, sensation),
-    )
-  )
+) -> [GroupWeight] {
+  groups.map(group => GroupWeight {
+    real: group.recipe.weight(moment, sensation),
+    swapped: group.swapped_recipe.weight(moment, sensation),
+  })
 }
 
 spec fn control_weights(
   groups: [Group],
   moment: MomentIndex,
   sensation: SensationIndex,
-) -> [(Int, Int)] {
-  groups.map(
-    group => (
-      group.control.weight(moment, sensation),
-      group.swapped_control.weight(moment, sensation),
-    )
-  )
+) -> [GroupWeight] {
+  groups.map(group => GroupWeight {
+    real: group.control.weight(moment, sensation),
+    swapped: group.swapped_control.weight(moment, sensation),
+  })
 }
 
 spec fn are_made_from(
-  cells: (Cell, Cell),
+  cells: Cells,
   groups: [Group],
   moment: MomentIndex,
   sensation: SensationIndex,
 ) -> Bool {
-  cells.0.is_made_from(recipe_weights(groups, moment, sensation))
-    and cells.1.is_made_from(control_weights(groups, moment, sensation))
+  cells.recipe.is_made_from(recipe_weights(groups, moment, sensation))
+    and cells.control.is_made_from(control_weights(groups, moment, sensation))
 }
 
 spec fn Cell.gain_of_first(self, groups: Int, swap: Int) -> Int {
@@ -56,10 +52,10 @@ proof fn cells_have_the_votes(
   moment: MomentIndex,
   sensation: SensationIndex,
 ) {
-  recipe = contest.cells[sensation][moment].0
-  control = contest.cells[sensation][moment].1
-  ours = votes(contest.groups_after(swap), moment, sensation).0
-  theirs = votes(contest.groups_after(swap), moment, sensation).1
+  recipe = contest.cells[sensation][moment].recipe
+  control = contest.cells[sensation][moment].control
+  ours = votes(contest.groups_after(swap), moment, sensation).recipe
+  theirs = votes(contest.groups_after(swap), moment, sensation).control
 
   claim ours == recipe.votes + recipe.gain_of_first(max_groups, swap) and ours <= recipe.most
   claim theirs == control.votes + control.gain_of_first(max_groups, swap) and theirs <= control.most
@@ -84,7 +80,7 @@ proof fn cells_have_the_votes(
 // `after` has each group's votes after the swap.
 proof fn first_groups_add_up(
   cell: Cell,
-  weights: [(Int, Int)],
+  weights: [GroupWeight],
   after: [Int],
   count: Int,
   swap: Int,
@@ -92,13 +88,14 @@ proof fn first_groups_add_up(
   decreases count
   require cell.is_made_from(weights) and 0 <= count <= max_groups
   require after.size == weights.size and every i, each in weights {
-    after[i] == if is_swapped(swap, i) { each.1 } else { each.0 }
+    after[i] == if is_swapped(swap, i) { each.swapped } else { each.real }
   }
 
   done = min(count, weights.size)
 
-  claim after[..done].sum() == weights[..done].sum(each => each.0) + cell.gain_of_first(count, swap)
-  claim after[..done].sum() <= weights[..done].sum(each => max(each.0, each.1))
+  claim after[..done].sum()
+    == weights[..done].sum(each => each.real) + cell.gain_of_first(count, swap)
+  claim after[..done].sum() <= weights[..done].sum(each => max(each.real, each.swapped))
 
   if count > 0 { first_groups_add_up(cell, weights, after, count - 1, swap) }
 }
@@ -164,6 +161,7 @@ pub proof fn a_mirror_negates_the_lead(
     == first.map(group => group.control.weight(moment, sensation))
   prove second.map(group => group.control.weight(moment, sensation))
     == first.map(group => group.recipe.weight(moment, sensation))
-  (ours, theirs) = votes(first, moment, sensation)
-  prove votes(second, moment, sensation) == (theirs, ours)
+  totals = votes(first, moment, sensation)
+  prove votes(second, moment, sensation)
+    == Totals { recipe: totals.control, control: totals.recipe }
 }

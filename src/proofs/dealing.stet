@@ -36,11 +36,10 @@ proof fn votes_add_up(
 ) {
   require are_dealt(groups, panel, tasters, recipe, control)
 
-  claim contests.votes(groups, moment, sensation)
-    == (
-      tasters.sum(taster => vote(saved_repeats(panel, recipe, taster), moment, sensation)),
-      tasters.sum(taster => vote(saved_repeats(panel, control, taster), moment, sensation)),
-    )
+  claim contests.votes(groups, moment, sensation) == Totals {
+    recipe: tasters.sum(taster => vote(saved_repeats(panel, recipe, taster), moment, sensation)),
+    control: tasters.sum(taster => vote(saved_repeats(panel, control, taster), moment, sensation)),
+  }
 
   hands_add_up(
     groups,

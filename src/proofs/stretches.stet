@@ -60,7 +60,8 @@ pub proof fn one_recipe_is_ahead(contest: Contest, stretch: Stretch) {
 
   claim contest.lead_after(no_swap, span.start, span.sensation) != 0
   claim every moment in span.start..span.end {
-    (ours, theirs) = contests.votes(contest.groups, moment, span.sensation)
+    Totals { recipe: ours, control: theirs } =
+      contests.votes(contest.groups, moment, span.sensation)
     if contest.lead_after(no_swap, span.start, span.sensation) > 0 {
       contest.is_ahead(ours, theirs)
     } else {
