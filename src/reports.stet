@@ -6,7 +6,7 @@ import ./differences { leads }
 import ./profiles { Profile }
 import ./protocol { listing, Report }
 import ./rejection { Rejection }
-import ./rounding { rounded, with_places }
+import ./rounding { add_with_places, rounded, with_places }
 import ./sessions { Session }
 import ./spans { Span }
 import ./state { Panel, State }
@@ -151,8 +151,8 @@ fn shares_line(profile: Profile, moment: MomentIndex, names: [Name]) -> Text {
       == signed_decimal(moment)
         + cleared[..done].flat_map(each => share_text(profile, moment, each, names))
 
-    tenths = tenths_of_percent(profile, moment, sensation)
-    line.add(" {names[sensation]}={with_places(tenths, 1)}")
+    line.add(" {names[sensation]}=")
+    add_with_places(edit line, tenths_of_percent(profile, moment, sensation), 1)
   }
 
   line

@@ -9,17 +9,25 @@ pub fn rounded(dividend: Int, divisor: Int) -> Int {
   (2 * dividend + divisor) / (2 * divisor)
 }
 
-// Prints a number of tenths, hundredths and so on, so 813 with one place is "81.3".
-pub fn with_places(units: Int, places: Int) -> Text {
+// Adds a number of tenths, hundredths and so on to the text, so 813 with one place is "81.3".
+pub inline fn add_with_places(edit text: Text, units: Int, places: Int) {
   require units >= 0 and 1 <= places <= 4
 
-  claim result
-    == signed_decimal(units / 10.power(places))
+  claim text
+    == old text
+      + signed_decimal(units / 10.power(places))
       + "."
       + zero_padded(units % 10.power(places), places)
 
   one = 10.pow(places)
-  "{units / one}.{(units % one).zero_pad(places)}"
+  text.add("{units / one}.")
+  text.add_padded(units % one, places)
+}
+
+pub fn with_places(units: Int, places: Int) -> Text {
+  var text = ""
+  add_with_places(edit text, units, places)
+  text
 }
 
 expect [with_places(813, 1), with_places(60_000, 2), with_places(5, 4)]
