@@ -42,21 +42,7 @@ pub fn contest(panel: Panel, recipe: [Code], control: [Code], buttons: Sensation
   )
 
   proof tasters_add_up(groups, panel, tasters, recipe, control)
-  prove every moment in 0..moment_count {
-    every sensation in 0..max_sensations {
-      contests.votes(groups, moment, sensation) == Totals {
-        recipe: tasters.sum(
-          taster => vote(saved_repeats(panel, recipe, taster), moment, sensation)
-        ),
-        control: tasters.sum(
-          taster => vote(saved_repeats(panel, control, taster), moment, sensation)
-        ),
-      }
-    }
-  } by {
-    votes_add_up(groups, panel, tasters, recipe, control, moment, sensation)
-  }
-
+  proof all_votes_add_up(groups, panel, tasters, recipe, control)
   Contest(groups, buttons)
 }
 

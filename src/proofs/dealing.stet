@@ -25,6 +25,31 @@ proof fn tasters_add_up(
   prove range_list(0, groups.size).sum(i => groups[i].recipe.tasters) == tasters.size
 }
 
+proof fn all_votes_add_up(
+  groups: [Group],
+  panel: Panel,
+  tasters: [Name],
+  recipe: [Code],
+  control: [Code],
+) {
+  require are_dealt(groups, panel, tasters, recipe, control)
+
+  claim every moment in 0..moment_count {
+    every sensation in 0..max_sensations {
+      contests.votes(groups, moment, sensation) == Totals {
+        recipe: tasters.sum(
+          taster => vote(saved_repeats(panel, recipe, taster), moment, sensation)
+        ),
+        control: tasters.sum(
+          taster => vote(saved_repeats(panel, control, taster), moment, sensation)
+        ),
+      }
+    }
+  } by {
+    votes_add_up(groups, panel, tasters, recipe, control, moment, sensation)
+  }
+}
+
 proof fn votes_add_up(
   groups: [Group],
   panel: Panel,
