@@ -71,6 +71,7 @@ fn join(marks: [List<Bool>]) -> List<Span> {
 
   var spans = List<Span>()
   for start in 0..moment_count {
+    // The spans so far are in order, and began at earlier moments.
     invariant are_whole_and_in_order(spans) and every span in spans { span.start < start }
 
     // Each span runs on for as long as its marks do.
@@ -86,6 +87,7 @@ fn join(marks: [List<Bool>]) -> List<Span> {
     }
 
     for sensation in 0..max_sensations {
+      // Each new span keeps them in order.
       invariant are_whole_and_in_order(spans)
 
       // So far, each span comes before any that this sensation could start.

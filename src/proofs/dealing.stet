@@ -22,7 +22,6 @@ proof fn tasters_add_up(
   }
 
   each_is_dealt_once(tasters, _ => 1)
-  prove range_list(0, groups.size).sum(i => groups[i].recipe.tasters) == tasters.size
 }
 
 proof fn all_votes_add_up(

@@ -319,7 +319,7 @@ pub proof fn a_mirror_keeps_the_stretches(one: Contest, other: Contest) {
   prove every stretch in theirs { ours.has(stretch) } by {
     // The same goes the other way.
     a_mirror_keeps_a_stretch(one, other, stretch)
-    a_real_stretch_is_found(one, ours, stretch)
+    a_real_stretch_is_found(one, ours, stretch)  // So it's found in the first contest.
   }
 
   same_members_sorted(ours, theirs, (a, b) => a.order() < b.order())
