@@ -17,13 +17,24 @@ CONTROL, *RECIPES = [f"r{i:031}" for i in range(11)]
 SAMPLES = dict(enumerate([CONTROL] + RECIPES, start=100_000))
 
 REQUESTS = ["SESSIONS", "PROGRESS s", "RECIPES s", f"SEQUENCE s {CONTROL}", f"SHARES s {CONTROL}", f"TIMING s {CONTROL}",
-            f"COMPARE s {CONTROL} {RECIPES[0]}", f"VERDICT s {CONTROL} {RECIPES[0]}", f"VERDICT s {CONTROL} {','.join(RECIPES)}"]
+            f"COMPARE s {CONTROL} {RECIPES[0]}", f"VERDICT s {CONTROL} {RECIPES[0]}", f"VERDICT s {CONTROL} {','.join(RECIPES)}",
+            "TIMING long std"]
+
+REPEATS = dict.fromkeys(range(100, 116), "std")
+LONG_TASTING = Tasting([(0, "a")] * 1000, stop=9)
+
+
+def run_long_session():
+    """A TIMING of session s needs so little memory that it fits under every limit here. This one has to
+    read a taster's 16 tastings of 1,000 presses, so it doesn't."""
+    Client("leader").open_session("long", ["a", "b"], REPEATS, TASTERS[:1])
+    taste_in_booths("long", [(TASTERS[0], code, LONG_TASTING) for code in REPEATS])
+    Client("leader").do("CLOSE long")
 
 
 def add_ballast():
-    samples, tasting = dict.fromkeys(range(100, 116), "std"), Tasting([(0, "a")] * 1000, stop=9)
-    Client("leader").open_session("ballast", ["a", "b"], samples, TASTERS)
-    fill_memory("ballast", samples, TASTERS, lambda: tasting)
+    Client("leader").open_session("ballast", ["a", "b"], REPEATS, TASTERS)
+    fill_memory("ballast", REPEATS, TASTERS, lambda: LONG_TASTING)
 
 
 def ask(request):
@@ -35,6 +46,7 @@ def main():
         Client("leader").open_session("s", SENSATIONS, SAMPLES, TASTERS)
         taste_in_booths("s", flitting_servings(SENSATIONS, SAMPLES, TASTERS, CONTROL, press_count=100))
         Client("leader").do("CLOSE s")
+        run_long_session()
 
         server.kill_and_restart(STET_MEMORY=f"{FILLED_AT}K")
         add_ballast()
